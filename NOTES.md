@@ -1,0 +1,16 @@
+# Notes
+
+## Open questions
+The spec is a short brief, so these were decided here. Each should be compared with the real checkout.
+
+- **What is a minimum price tested against?** Here it's the list price. A checkout that tests the price after earlier discounts allows fewer stacks, so "safe" still holds there, but an example may not.
+- **What is a purchase?** Here it's one unit of one product, on one day of the sale, with one payment method. Baskets aren't checked, and in one a cheap product could reach a minimum that it misses alone.
+- **In what order does checkout apply offers?** Here any order is possible, and each offer works on the price that the one before it left. A checkout that takes every percentage from the list price gives deeper discounts than those that are checked.
+
+## Rules that must always hold
+1. Every example purchase qualifies for all the offers that it names.
+2. Every price in an example is in whole paise, under the declared rounding. No discount passes its cap, and no price falls below zero.
+3. Mutually exclusive offers never appear in one stack, and no offer appears twice.
+4. An unfinished search never certifies a product as safe, and is always flagged.
+5. If a product is called safe, no purchase of it costs less than its floor, whatever the offers and their order.
+6. No false alarms: a dangerous stack's example really is below the floor, and an order-dependent pair's example really has two prices.
