@@ -1,0 +1,25 @@
+const header = "sku,category,price,floor\n"
+
+fn mistake_in(text: Str) -> Text {
+  _ = parse(Source { name: "c.csv", text }) catch e { return e.message }
+  "no mistake"
+}
+
+test "a spreadsheet's export is read, whatever its other columns" {
+  text =
+    "\u{feff}Floor,Name, SKU ,Category,Price\r\n900,\"Pan, large\",P1 ,Home/Pans,\"₹1,299.50\"\r\n"
+  [pan] = parse(Source { name: "c.csv", text }) else panic("there's one row")
+  expect (pan.sku, pan.category.describe(), pan.price, pan.floor)
+    == ("P1", "home/pans", 129_950, 90_000)
+}
+
+test "a mistake is reported with its line" {
+  expect mistake_in(header + "A,toys,5,4\nA,toys,6,4") == "c.csv:3: the sku A is already on line 2"
+  expect mistake_in(header + "A,toys,5, ") == "c.csv:2: the floor is blank"
+  expect mistake_in(header + "A,toys/,5,4") == `c.csv:2: "toys/" has a blank level`
+  expect mistake_in(header + "A,toys,5.001,4")
+    .starts_with(`c.csv:2: the price "5.001" isn't an amount`)
+  expect mistake_in(header + "A,toys,1,500,4").starts_with("c.csv:2: ")
+  expect mistake_in("sku,category,price\nA,toys,5") == "c.csv: there's no floor column"
+  expect mistake_in(each("", header)) == "c.csv: there are no products"
+}
