@@ -1,0 +1,78 @@
+// Example purchases. Reports show nothing but a Receipt, and only this module can make one, so the
+// rules about examples hold whatever a search does.
+import ./catalog { Product }
+import ./discount { Rounding }
+import ./money { Paise }
+import ./sale { Offer, OfferId, Purchase, Sale, are_exclusive }
+
+pub data Line { offer: Offer, amount_off: Paise, price_after: Paise }
+
+pub type Receipt {
+  pub readonly purchase: Purchase,
+  pub readonly rounding: Rounding,
+  pub readonly lines: List<Line>,
+  pub readonly total: Paise,
+}
+  // The purchase qualifies for all the offers named.
+  claim every line in @lines { @purchase.qualifies_for(line.offer) }
+
+  // No offer is named twice, and no two exclude each other.
+  claim every i in 0..@lines.size {
+    every j in 0..i { can_share(@lines[j].offer, @lines[i].offer) }
+  }
+
+  // Each discount is taken from the price that the one before it left.
+  claim every i in 0..@lines.size {
+    follows(@lines[i], price_before(@purchase, @lines, i), @rounding)
+  }
+  claim @total == price_before(@purchase, @lines, @lines.size)
+
+fn can_share(a: Offer, b: Offer) -> Bool { a.name != b.name and not are_exclusive(a, b) }
+
+spec fn price_before(purchase: Purchase, lines: [Line], at: Int) -> Paise {
+  if 1 <= at <= lines.size { lines[at - 1].price_after } else { purchase.product.price }
+}
+
+spec fn follows(line: Line, price: Paise, rounding: Rounding) -> Bool {
+  line.amount_off == line.offer.discount.amount_off(price, rounding)
+    and line.price_after == price - line.amount_off
+}
+
+// Applies the offers in the order given. Returns none if checkout would refuse any of them.
+pub fn ring_up(sale: Sale, purchase: Purchase, order: [OfferId]) -> Receipt? {
+  claim if result is some(receipt) {
+    receipt.rounding == sale.rounding
+      and receipt.purchase == purchase
+      and sale.allows(purchase)
+      and receipt.lines.size == order.size
+      and every i in 0..order.size { receipt.lines[i].offer == sale.offers[order[i]] }
+  }
+
+  if not sale.allows(purchase) { return none }
+
+  var lines = List<Line>(), total = purchase.product.price
+  for id in order {
+    invariant total == price_before(purchase, lines, lines.size)
+    invariant every i in 0..lines.size {
+      follows(lines[i], price_before(purchase, lines, i), sale.rounding)
+    }
+
+    offer = sale.offers[id]
+    if not purchase.qualifies_for(offer) { return none }
+    if not lines.all(line => can_share(line.offer, offer)) { return none }
+
+    amount_off = offer.discount.amount_off(total, sale.rounding)
+    total -= amount_off
+    lines.push(Line { offer, amount_off, price_after: total })
+  }
+
+  Receipt { purchase, rounding: sale.rounding, lines, total }
+}
+
+// Returns an example of offers that a search has found to apply together.
+pub fn example(sale: Sale, product: Product, order: [OfferId]) -> Receipt {
+  purchase = sale.earliest_purchase(product, order)
+    else panic("a stack's offers share a day and a payment method")
+
+  ring_up(sale, purchase, order) else panic("a stack's offers can apply together")
+}

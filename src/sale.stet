@@ -1,0 +1,69 @@
+// A sale and its offers: which purchases qualify for each, and which exclude one another.
+import time { Date }
+import ./catalog { Product }
+import ./category { Category }
+import ./discount { Discount, Rounding }
+import ./money { Paise }
+
+// Both ends are included.
+pub data Days { first: Date, last: Date }
+
+pub data Offer {
+  name: Text,
+  team: Text? = none,
+  discount: Discount,
+  categories: List<Category> = [],  // If it names none, it covers them all.
+  exceptions: List<Category> = [],
+  minimum: Paise = 0,
+  days: Days,
+  payments: List<Text>,
+  labels: List<Text> = [],    // What others can exclude it by: its name and its groups.
+  excludes: List<Text> = [],  // Labels, which include its own groups.
+  stands_alone: Bool = false,
+}
+
+pub data Sale { rounding: Rounding, days: Days, payments: List<Text>, offers: List<Offer> }
+
+// A position in a sale's offers.
+pub type OfferId = Size
+
+// One unit of one product.
+pub data Purchase { product: Product, date: Date, payment: Text }
+
+pub fn Days.has(self, date: Date) -> Bool { @first <= date <= @last }
+
+pub fn Days.overlaps(self, other: Days) -> Bool { @first <= other.last and other.first <= @last }
+
+pub fn Offer.covers(self, product: Product) -> Bool {
+  product.price >= @minimum
+    and (@categories.is_empty() or @categories.any(each => each.covers(product.category)))
+    and not @exceptions.any(each => each.covers(product.category))
+}
+
+pub fn Purchase.qualifies_for(self, offer: Offer) -> Bool {
+  offer.covers(@product) and offer.days.has(@date) and offer.payments.has(@payment)
+}
+
+pub fn Sale.allows(self, purchase: Purchase) -> Bool {
+  @days.has(purchase.date) and @payments.has(purchase.payment)
+}
+
+fn Offer.refuses(self, other: Offer) -> Bool {
+  @stands_alone or @excludes.any(label => other.labels.has(label))
+}
+
+// Teams write their offers independently, so it's enough that one of the two says so.
+pub fn are_exclusive(a: Offer, b: Offer) -> Bool { a.refuses(b) or b.refuses(a) }
+
+// Returns the earliest purchase that meets the dates and payment methods of all these offers.
+pub fn Sale.earliest_purchase(self, product: Product, stack: [OfferId]) -> Purchase? {
+  var date = @days.first
+  for id in stack {
+    if @offers[id].days.first > date { date = @offers[id].days.first }
+  }
+
+  if not @days.has(date) or not stack.all(id => @offers[id].days.has(date)) { return none }
+
+  payment = try @payments.first_where(method => stack.all(id => @offers[id].payments.has(method)))
+  Purchase { product, date, payment }
+}
