@@ -1,0 +1,108 @@
+// One line of a rule file, which is a keyword and its value, and the kinds of value that it holds.
+import time { Date }
+import unicode
+import ./category { Category }
+import ./discount { Discount, Rounding }
+import ./money { Paise }
+import ./sale { Days }
+import ./source { Mistake, Place, Source }
+
+pub data Clause { keyword: Text, value: Text, place: Place }
+
+// Leaves out blank lines and comments.
+pub fn read_all(file: Source) -> List<Clause> {
+  var clauses = List<Clause>()
+  for index, line in file.text.trim_prefix("\u{feff}").lines() {
+    place = file.place(index + 1)
+    text = unicode.trim(split_unquoted(line, '#')[0]).replace("\t", " ")
+    if text.count("\"") % 2 == 1 { fail place.mistake("a quote isn't closed") }
+    if text.is_empty() { continue }
+
+    (keyword, rest) = text.cut(' ')
+    value = rest else fail place.mistake("expected a keyword and a value, but found only {text}")
+    clauses.push(Clause { keyword: keyword.lower_ascii(), value: unicode.trim(value), place })
+  }
+
+  clauses
+}
+
+// Splits at each separator that's outside double quotes. The parts keep their quotes.
+fn split_unquoted(text: Str, separator: u8) -> List<Str> {
+  var parts = List<Str>(), start = 0, is_quoted = false
+  for at, byte in text.bytes {
+    if byte == '"' { is_quoted = not is_quoted }
+    if byte == separator and not is_quoted {
+      parts.push(text[start..at])
+      start = at + 1
+    }
+  }
+
+  parts.push(text[start..])
+  parts
+}
+
+fn unquote(text: Str) -> Text { unicode.trim(text.replace("\"", "")) }
+
+pub fn Clause.mistake(self, message: Str) -> Mistake { @place.mistake(message) }
+
+// Returns the names between the commas, as they were written.
+fn Clause.items(self) -> List<Text> {
+  items = split_unquoted(@value, ',').map(item => unquote(item))
+  if items.any(item => item.is_empty()) { fail @mistake("a name is blank") }
+
+  items
+}
+
+pub fn Clause.name(self) -> Text {
+  [name] = @items() else fail @mistake("expected one name, so put any comma inside quotes")
+  name
+}
+
+// Returns the names in the form in which they're compared, which ignores case.
+pub fn Clause.keys(self) -> List<Text> { @items().map(item => unicode.name_key(item)) }
+
+pub fn Clause.categories(self) -> List<Category> {
+  var categories = List<Category>()
+  for path in @items() {
+    categories.push(category.parse(path) else fail @mistake("\"{path}\" has a blank level"))
+  }
+
+  categories
+}
+
+pub fn Clause.rounding(self) -> Rounding {
+  Rounding.all.first_where(rounding => @value.equals_no_case_ascii(rounding.word))
+    else fail @mistake("the rounding must be down, up, half-up or half-even")
+}
+
+pub fn Clause.amount(self) -> Paise { @read_amount(@value) }
+
+fn Clause.read_amount(self, text: Str) -> Paise {
+  money.parse_rupees(text) else fail @mistake(money.not_an_amount(text))
+}
+
+// Reads "₹200", "10%" or "10% up to ₹1,500".
+pub fn Clause.discount(self) -> Discount {
+  if not @value.contains("%") { return :flat(@amount()) }
+
+  (share, cap) = @value.cut_text("up to")
+  rate = money.parse_rate(share.trim()) else fail @mistake(
+    "expected 0% to 100% with at most two decimals, as in 12.5% or 10% up to ₹500"
+  )
+
+  limit = cap else return :percent(rate, none)
+  :percent(rate, @read_amount(limit.trim()))
+}
+
+// Reads one date, or two with "to" between them.
+pub fn Clause.days(self) -> Days {
+  (from, to) = @value.cut_text("to")
+  days = Days { first: @read_date(from.trim()), last: @read_date((to else from).trim()) }
+  if days.last < days.first { fail @mistake("the last day is before the first") }
+
+  days
+}
+
+fn Clause.read_date(self, text: Str) -> Date {
+  Date.parse(text) else fail @mistake("\"{text}\" isn't a date such as 2027-10-29")
+}

@@ -1,0 +1,42 @@
+fn clause(line: Str) -> Clause { read_all(Source { name: "r", text: line })[0] }
+
+test "comments, blank lines and indentation are skipped" {
+  text = "\u{feff}# Diwali\r\n\r\n\tTEAM\t\"Squad #1, Pune\"  # theirs\r\n"
+  [team] = read_all(Source { name: "r", text }) else panic("there's one clause")
+  expect (team.keyword, team.name(), team.place.line) == ("team", "Squad #1, Pune", 3)
+}
+
+test "a list is split at the commas outside quotes" {
+  expect clause(`payments UPI ,"Card, HDFC"`).keys() == ["upi", "card, hdfc"]
+  expect clause("except A / B, c").categories().map(each => each.describe()) == ["a/b", "c"]
+  expect clause("payments upi,").keys() fails Mistake { message: "r:1: a name is blank" }
+  expect clause(`team "A`) fails Mistake { message: "r:1: a quote isn't closed" }
+  expect clause("team A, B").name() fails Mistake { .. }
+  expect clause("team  # nobody") fails Mistake { .. }
+}
+
+test "the three forms of a discount" {
+  expect clause("discount ₹1,200").discount() == :flat(120_000)
+  expect clause("discount 7.5%").discount() == :percent(750, none)
+  expect clause("discount 10% up to 500").discount() == :percent(1000, 50_000)
+  expect clause("discount {each("101%", "10% max 500", "10% up to", "5 up to 9", "ten")}")
+    .discount() fails Mistake { .. }
+}
+
+test "dates are one day or a range" {
+  range = clause("dates 2027-10-01 to 2027-10-09").days()
+  expect "{range.first} {range.last}" == "2027-10-01 2027-10-09"
+  expect clause("dates 2027-10-09").days() == Days { first: range.last, last: range.last }
+  expect clause("dates 2027-10-09 to 2027-10-01").days() fails Mistake {
+    message: "r:1: the last day is before the first",
+  }
+
+  expect clause("dates {each("2027-02-29", "1/10/2027", "2027-10-01 to")}").days() fails Mistake {
+    ..,
+  }
+}
+
+test "a rounding is one of four words" {
+  expect clause("rounding Half-Even").rounding() == :half_even
+  expect clause("rounding nearest").rounding() fails Mistake { .. }
+}
