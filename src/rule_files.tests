@@ -1,0 +1,73 @@
+const settings = "sale 2027-10-10 to 2027-10-20\naccepts UPI, card\nrounding up\n"
+
+// The settings come last, since the order of the files doesn't matter.
+fn parse_offers(text: Str) -> Sale {
+  parse([Source { name: "team", text }, Source { name: "sale", text: settings }])
+}
+
+fn mistake_in(text: Str) -> Text {
+  _ = parse_offers(text) catch e { return e.message }
+  "no mistake"
+}
+
+test "an offer with every clause" {
+  text = """
+    offer Diwali 10
+      team Phones
+      discount 10% up to ₹1,500
+      categories tech, toys
+      except tech/apple
+      minimum 4,999
+      dates 2027-10-12
+      payments Card
+    """
+
+  offer = parse_offers(text).offers[0]
+  expect (offer.name, offer.minimum, offer.discount.describe())
+    == ("Diwali 10", 499_900, "10% off up to ₹1,500.00")
+  expect offer.team == "Phones" and offer.payments == ["card"]
+  expect (offer.categories + offer.exceptions).map(each => each.describe())
+    == ["tech", "toys", "tech/apple"]
+  expect "{offer.days.first} {offer.days.last}" == "2027-10-12 2027-10-12"
+}
+
+test "an offer with no conditions lasts the whole sale, with any payment" {
+  parsed = parse_offers("offer A\ndiscount 5")
+  expect parsed.rounding == :up
+  expect parsed.offers[0].days == parsed.days and parsed.offers[0].payments == ["upi", "card"]
+}
+
+fn are_exclusive(in_a: Str, in_b: Str) -> Bool {
+  offers = parse_offers("offer A\ndiscount 5\n{in_a}\noffer B\ndiscount 5\n{in_b}").offers
+  sale.are_exclusive(offers[0], offers[1])
+}
+
+test "the ways to exclude an offer" {
+  expect are_exclusive("excludes b", "") and are_exclusive("", "excludes A")
+  expect are_exclusive("group Bank", "group coupon, bank")
+  expect are_exclusive("excludes bank", "group bank")
+  expect are_exclusive("", "excludes all")
+  expect not are_exclusive("", "") and not are_exclusive("group bank", "group coupon")
+}
+
+test "a mistake is reported with its file and line" {
+  a = "offer A\ndiscount 5\n"
+  expect mistake_in("offer A") == "team:1: this offer has no discount"
+  expect mistake_in(a + "offer a") == "team:3: there's already an offer a at team:1"
+  expect mistake_in(a + "discount 6") == "team:3: discount is already given at team:2"
+  expect mistake_in(a + "excludes Z") == "team:3: there's no offer or group called z"
+  expect mistake_in(a + "payments crad") == "team:3: the sale accepts upi, card, but not crad"
+  expect mistake_in(a + "group a") == "team:3: a is an offer, so it can't be a group too"
+  expect mistake_in(a + "group All") == "team:3: a group can't be called all"
+  expect mistake_in("offer ALL") == "team:1: an offer can't be called all"
+  expect mistake_in(a + "rounding up").ends_with("excludes or offer, but found rounding")
+  expect mistake_in("discount 5")
+    == "team:1: expected sale, accepts, rounding or offer, but found discount"
+  expect mistake_in("rounding down") == "sale:3: rounding is already given at team:1"
+}
+
+test "the rounding has to be declared" {
+  expect parse([Source { name: "sale", text: settings.replace("rounding up", "") }]) fails Mistake {
+    message: `one rule file must have a line such as "rounding half-up" before its offers`,
+  }
+}
