@@ -155,3 +155,13 @@ pub fn World.price_after(self, list_price: Int, order: [Int]) -> Int {
 
   price
 }
+
+// Tries every order.
+pub fn World.lowest_price(self, price: Int, stack: [Int]) -> Int {
+  var lowest = price
+  for id in stack {
+    lowest = min(lowest, @lowest_price(@price_after(price, [id]), stack.filter(each => each != id)))
+  }
+
+  lowest
+}
