@@ -1,5 +1,6 @@
 // Which offers can apply to one purchase, worked out once in a form that's quick to search.
 import bitset { BitSet }
+import ./bound
 import ./catalog { Product }
 import ./discount { Discount }
 import ./money { Paise }
@@ -7,12 +8,15 @@ import ./sale { Offer, OfferId, Sale, are_exclusive }
 
 pub type Stacking {
   pub readonly sale: Sale,
-  clashes: List<BitSet>,  // For each offer, those that it never shares a purchase with.
+  clashes: List<BitSet>,   // For each offer, those that it never shares a purchase with.
+  payments: List<BitSet>,  // For each offer, the positions of the sale's methods that it takes.
 }
 
 pub fn Stacking.new(take sale: Sale) -> Stacking {
   clashes = sale.offers.map(offer => positions_where(sale.offers, other => clash(offer, other)))
-  Stacking { sale, clashes }
+  payments =
+    sale.offers.map(offer => positions_where(sale.payments, each => offer.payments.has(each)))
+  Stacking { sale, clashes, payments }
 }
 
 fn positions_where<T>(items: [T], is_wanted: fn(T) -> Bool) -> BitSet {
@@ -32,6 +36,18 @@ fn clash(a: Offer, b: Offer) -> Bool {
 
 pub fn Stacking.can_pair(self, a: OfferId, b: OfferId) -> Bool { not @clashes[a].has(b) }
 
+// Returns the candidates that can join this stack. Date ranges that overlap in pairs all share a
+// day, but that isn't so of payment methods, which are compared with the whole stack's.
+pub fn Stacking.additions(self, stack: [OfferId], candidates: [OfferId]) -> List<OfferId> {
+  [first, ..] = stack else return candidates
+  var shared = copy @payments[first]
+  for id in stack { shared.retain_all(@payments[id]) }
+
+  candidates.filter(
+    candidate => @payments[candidate].has_any(shared) and stack.all(id => @can_pair(id, candidate))
+  )
+}
+
 pub fn Stacking.discount(self, id: OfferId) -> Discount { @sale.offers[id].discount }
 
 // Returns the offers that some purchase of this product qualifies for, in the files' order.
@@ -50,3 +66,22 @@ pub fn Stacking.price_after(self, list_price: Paise, order: [OfferId]) -> Paise 
 
   price
 }
+
+// Returns a price that no stack of these offers goes below. It sorts them into lanes whose offers
+// all clash, so that each lane counts only once. That's tightest if the largest come first.
+pub fn Stacking.lowest_possible(self, price: Paise, offers: [OfferId]) -> Paise {
+  var lanes = List<Lane>()
+  for id in offers {
+    if edit lanes.first_where(lane => lane.rivals.has(id)) is some(lane) {
+      lane.rivals.retain_all(@clashes[id])
+      lane.best = bound.either(lane.best, @discount(id), price, @sale.rounding)
+    } else {
+      lanes.push(Lane { rivals: @clashes[id], best: @discount(id) })
+    }
+  }
+
+  bound.lowest_price(price, lanes.map(lane => lane.best), @sale.rounding)
+}
+
+// `rivals` clash with every offer in the lane, and `best` is as generous as any offer in it.
+data Lane { rivals: BitSet, best: Discount }
