@@ -1,0 +1,107 @@
+// Finds the stacks that take one product below its floor.
+//
+// A stack is dangerous if some order of it breaks the floor, and no smaller part of it does. Every
+// purchase that breaks the floor then has a dangerous stack among its offers.
+import ./budget { Budget, OutOfSteps, Steps }
+import ./catalog { Product }
+import ./ordering { Order }
+import ./sale { OfferId }
+import ./stacking { Stacking }
+
+pub type StackLimit = Int where it >= 1
+pub data Limits { steps: Steps, stacks: StackLimit }
+
+// Why a search was left unfinished.
+pub type Stop = out_of_steps | too_many_stacks
+
+pub type Verdict = safe | breaks_floor | undecided
+
+pub type Outcome {
+  pub readonly breaches: List<Order>,  // One for each dangerous stack that was found.
+  pub readonly stop: Stop?,
+}
+
+pub fn Outcome.verdict(self) -> Verdict {
+  if not @breaches.is_empty() { :breaks_floor } else if @stop is none { :safe } else { :undecided }
+}
+
+pub fn check(stacking: Stacking, product: Product, limits: Limits) -> Outcome {
+  // An unfinished search is always flagged, and never certifies the product.
+  claim if result.stop is none { Search.run returned _ }
+  claim if result.verdict() is :safe { Search.run returned _ and result.breaches.is_empty() }
+
+  var search = Search { stacking, product, budget: Budget(limits.steps), max_stacks: limits.stacks }
+  search.run() catch e {
+    stop: Stop = match e {
+      OutOfSteps(_) => :out_of_steps
+      TooManyStacks(_) => :too_many_stacks
+    }
+
+    return Outcome { breaches: search.breaches.values(), stop }
+  }
+
+  Outcome { breaches: search.breaches.values(), stop: none }
+}
+
+data TooManyStacks {}
+
+type Search {
+  stacking: read Stacking,
+  product: read Product,
+  budget: Budget,
+  max_stacks: StackLimit,
+  breaches: Map<List<OfferId>, Order> = Map(),  // By their sorted offers.
+}
+
+fn Search.run(edit self) {
+  if @product.price < @product.floor { return @record(Order { offers: [], price: @product.price }) }
+
+  // With the largest discounts first, the bound falls quickly and short stacks are found early.
+  candidates =
+    @stacking.offers_for(@product).sorted_by(id => @stacking.price_after(@product.price, [id]))
+  @extend([], candidates)
+}
+
+// Visits the stacks that add some of `candidates` to `chosen`, which keeps to the floor by itself.
+fn Search.extend(edit self, chosen: [OfferId], candidates: [OfferId]) {
+  for at, id in candidates {
+    in_reach = chosen + candidates[at..]
+    @budget.spend(in_reach.size)
+    if @stacking.lowest_possible(@product.price, in_reach) >= @product.floor { return }
+
+    stack = chosen + [id]
+    if @find_breach(stack) is some(breach) {
+      @record_essentials(breach)
+    } else {
+      @extend(stack, @stacking.additions(stack, candidates[at + 1..]))
+    }
+  }
+}
+
+fn Search.find_breach(edit self, stack: [OfferId]) -> Order? {
+  ordering.find_below(@stacking, @product.price, stack, @product.floor, edit @budget)
+}
+
+// Records a breach without the offers that it doesn't need.
+fn Search.record_essentials(edit self, breach: Order) {
+  var smallest = breach
+  for spare in reverse breach.offers {
+    without = @find_breach(smallest.offers.filter(id => id != spare)) catch e {
+      // The floor is known to break, and that mustn't be lost for want of steps.
+      if @breaches.is_empty() { @record(smallest) }
+      fail e
+    }
+
+    if without is some(smaller) { smallest = smaller }
+  }
+
+  @record(smallest)
+}
+
+fn Search.record(edit self, breach: Order) {
+  stack = breach.offers.sorted()
+  if @breaches.has(stack) { return }
+  if @breaches.size == @max_stacks { fail TooManyStacks {} }
+
+  @breaches[stack] = breach
+}

@@ -1,0 +1,86 @@
+import ./fixtures { offers, product }
+import ./model
+
+const ample = Limits { steps: 1_000_000, stacks: 1000 }
+
+fn Outcome.stacks(self) -> List<List<Int>> {
+  @breaches.map(breach => breach.offers.map(id => Int(id)).sorted()).sorted()
+}
+
+test "a price exactly at the floor is safe, and a paisa below it isn't" {
+  stacking = offers(["100", "10%"])
+  expect check(stacking, product("1000", "800"), ample).verdict() == :safe
+  expect check(stacking, product("1000", "800.01"), ample).breaches
+    == [Order { offers: [1, 0], price: 80_000 }]
+}
+
+test "each dangerous stack is found, without its spare offers" {
+  stacking = offers(["60; payments upi", "50", "1", "55; payments card", "200; excludes all"])
+  expect check(stacking, product("1000", "900"), ample).stacks() == [[0, 1], [1, 3], [4]]
+}
+
+test "a list price below the floor needs no offer" {
+  expect check(offers(["5"]), product("10", "11"), ample).stacks() == [[]]
+}
+
+test "a list that's cut short is flagged, and one that just fits isn't" {
+  stacking = offers(["60", "60", "60"])
+  cut = check(stacking, product("1000", "900"), Limits { ..ample, stacks: 2 })
+  expect cut.verdict() == :breaks_floor and cut.breaches.size == 2 and cut.stop == :too_many_stacks
+  expect check(stacking, product("1000", "900"), Limits { ..ample, stacks: 3 }).stop is none
+}
+
+test "a safe product is undecided until its search has finished" {
+  outcome = check(offers(["100", "10%"]), product("1000", "800"), Limits { ..ample, steps: 3 })
+  expect outcome.verdict() == :undecided and outcome.stop == :out_of_steps
+}
+
+test "a breach is kept when the steps run out just after it's found" {
+  outcome = check(offers(["60", "60"]), product("1000", "900"), Limits { ..ample, steps: 8 })
+  expect outcome.verdict() == :breaks_floor and outcome.stop == :out_of_steps
+}
+
+test "twenty groups of five are settled without visiting their stacks" {
+  bodies = List.filled_by(100, id => "{1 + id % 5}%; group g{id / 5}")
+  stacking = offers(bodies.map(body => body[..]))
+  quick = Limits { steps: 5000, stacks: 1 }
+  expect check(stacking, product("10000", "3584"), quick).verdict() == :safe
+  expect check(stacking, product("10000", "3585"), quick).verdict() == :breaks_floor
+}
+
+fn dangerous_in_model(world: model.World, item: model.Item) -> List<List<Int>> {
+  breaking = world.stacks(item).filter(stack => world.lowest_price(item.price, stack) < item.floor)
+  breaking
+    .filter(stack => not breaking.any(part => part != stack and part.all(id => stack.has(id))))
+    .sorted()
+}
+
+test "the dangerous stacks are exactly the model's, and no small budget certifies a breach" (
+  seed: u64,
+  steps: u8,
+) {
+  var world = model.random_world(seed)
+
+  // Two of the floors are at the lowest price and a paisa above, where a slip would show.
+  for margin in 0..2 {
+    item = world.items[margin]
+    prices = world.stacks(item).map(stack => world.lowest_price(item.price, stack))
+    world.items[margin].floor = (prices.min() else panic("the empty stack has a price")) + margin
+  }
+
+  stacking = fixtures.stacking_of(world.rule_file())
+  for index, item in fixtures.products_of(world.catalog_file()) {
+    expected = dangerous_in_model(world, world.items[index])
+    outcome = check(stacking, item, ample)
+    expect outcome.stacks() == expected and outcome.stop is none
+
+    hurried = check(stacking, item, Limits { steps, stacks: 2 })
+    if hurried.stop is none { expect hurried.stacks() == expected }
+    if hurried.verdict() is :safe { expect expected.is_empty() }
+    for breach in outcome.breaches + hurried.breaches {
+      expect world.price_after(item.price, breach.offers) == breach.price
+      expect breach.price < item.floor
+      expect world.stacks(world.items[index]).has(breach.offers.map(id => Int(id)).sorted())
+    }
+  }
+}
