@@ -3,7 +3,9 @@ import cli
 import io
 import system
 import ./audit
+import ./budget { Steps }
 import ./catalog
+import ./floors { Limits, StackLimit, Verdict }
 import ./rule_files
 import ./source { Mistake, Source }
 import ./stacking { Stacking }
@@ -11,18 +13,31 @@ import ./text_report
 
 const exit_trouble: u8 = 2
 
+table exit_code(verdict: Verdict) -> u8 {
+  :safe         => 0
+  :breaks_floor => 1
+  :undecided    => 3
+}
+
 // Finds the offers that stack too far.
 data Options {
-  all: Bool,  // show long lists in full
+  all: Bool,                 // show long lists in full
+  steps: Steps = 1_000_000,  // give up on a product after N steps of searching
   command: Command,
 }
 
 type Command =
-  | check(catalog: cli.File, rules: RuleFiles)  // find order-dependent pairs
+  // find dangerous stacks and order-dependent pairs
+  | check(catalog: cli.File, rules: RuleFiles, Check)
+
+data Check {
+  max_stacks: StackLimit = 20,  // list at most N dangerous stacks for a product
+}
 
 type RuleFiles = List<cli.File> where it.size > 0
 
 Options is cli.Cli { command as "COMMAND" }
+Check is cli.Cli
 
 fn read_source(file: cli.File) -> Source {
   text = io.read_text(file.path()) catch e { fail Mistake { message: "{e.unquoted()}" } }
@@ -41,10 +56,11 @@ fn print(report: Str) {
 
 fn run(options: Options) -> u8 {
   match options.command {
-    :check(catalog_file, rules) => {
-      found = audit.run(read_rules(rules), catalog.parse(read_source(catalog_file)))
+    :check(catalog_file, rules, check) => {
+      limits = Limits { steps: options.steps, stacks: check.max_stacks }
+      found = audit.run(read_rules(rules), catalog.parse(read_source(catalog_file)), limits)
       print(text_report.of_audit(found, options.all))
-      0
+      exit_code(found.verdict())
     }
   }
 }

@@ -34,6 +34,16 @@ fn refusal(message: Str) -> CommandResult {
 
 test "the whole report of check" with scenarios {
   report = """
+    == Dangerous stacks: 1 ==
+
+    TENTH + CARD100 breaks the floor of 1 product:
+      KITE
+      For example, KITE on 2027-10-12, paid by card:
+        list price                                     ₹999.99
+        TENTH (Toys)  10% off up to ₹500.00   -₹99.99  ₹900.00
+        CARD100       ₹100.00 off            -₹100.00  ₹800.00
+      That's ₹50.00 below its floor of ₹850.00.
+
     == Order-dependent pairs: 1 ==
 
     TENTH + CARD100: the order changes the price of 1 product
@@ -42,11 +52,42 @@ test "the whole report of check" with scenarios {
         CARD100, then TENTH  ₹810.00
 
     Checked 3 offers against 2 products, rounding discounts down.
+        1  can be sold below the floor
+        0  undecided
+        1  safe
 
     """
 
   with_tool(() => {
-    expect run_command("check catalog sale offers") == CommandResult { stdout: report }
+    expect run_command("check catalog sale offers")
+      == CommandResult { exit_code: 1, stdout: report }
+  })
+}
+
+test "a safe sale exits with 0, but with 3 if its search is left unfinished" with scenarios {
+  with_tool(() => {
+    write_file("catalog", products.replace("850", "800"))
+    expect run_command("check catalog sale offers").exit_code == 0
+
+    hurried = run_command("check catalog sale offers --steps 2")
+    expect hurried.exit_code == 3
+    expect hurried.stdout.contains(
+      "NOT known to be safe. Raise --steps to decide (1 product):\n  KITE\n"
+    )
+    expect hurried.stdout.ends_with("1  undecided\n    1  safe\n")
+  })
+}
+
+test "a stack is reported once, with its deepest breach, and a cut list is flagged" with scenarios {
+  with_tool(() => {
+    write_file("catalog", products + "BALL,toys,1000,900\nTOP,toys,600,490\n")
+    report = run_command("check catalog sale offers --max-stacks 1").stdout
+    expect report.contains("3 products:\n  KITE, BALL, TOP\n  For example, BALL on")
+    expect not report.contains("Unfinished")
+
+    write_file("catalog", products + "BALL,toys,1000,999\n")
+    expect run_command("check catalog sale offers --max-stacks 1").stdout
+      .contains("Raise --max-stacks to list them (1 product):\n  BALL\n")
   })
 }
 
@@ -72,7 +113,10 @@ test "damaged input is refused or checked, with no panic or hang" (position: u16
   _ = tasks.isolated(limits: tasks.Limits { cpu: :total(5s), memory: 1 << 28 }, () => {
     sale = rule_files.parse(sources[..1]) catch _ { return 0 }
     items = catalog.parse(sources[1]) catch _ { return 0 }
-    text_report.of_audit(audit.run(Stacking(sale), items), true).size
+    text_report.of_audit(
+      audit.run(Stacking(sale), items, Limits { steps: 1000, stacks: 5 }),
+      true,
+    ).size
   })
 }
 

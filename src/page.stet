@@ -36,6 +36,12 @@ pub fn Page.section<T>(edit self, title: Str, entries: [T], write: fn(edit Page,
   }
 }
 
+pub fn Page.names(edit self, names: [Text]) {
+  shown = @shown_count(names.size)
+  rest = if shown < names.size { " and {(names.size - shown).with_commas()} more" } else { "" }
+  @line("  {names[..shown].join(", ")}{rest}")
+}
+
 fn Page.shown_count(self, size: Size) -> Size {
   if @shows_all { size } else { min(size, short_list) }
 }

@@ -31,6 +31,13 @@ printf 'sku,category,price,floor\nKITE,toys,1000,800\n' > catalog
 expect_exit 0 "$PROGRAM" check catalog rules
 expect_text out 'FLAT, then TENTH  ₹810.00'
 
+printf 'BALL,toys,1000,800.01\n' >> catalog
+expect_exit 1 "$PROGRAM" check catalog rules
+expect_text out 'TENTH + FLAT breaks the floor of 1 product'
+
+expect_exit 3 "$PROGRAM" check catalog rules --steps 1
+expect_text out 'NOT known to be safe'
+
 expect_exit 2 "$PROGRAM" check missing rules
 expect_text err 'no such file or folder'
 
