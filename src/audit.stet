@@ -8,6 +8,7 @@ import ./pairs { Pair }
 import ./receipt { Receipt }
 import ./sale { OfferId, Sale }
 import ./stacking { Stacking }
+import ./warnings
 
 pub type Audit {
   pub readonly sale: Sale,
@@ -15,6 +16,7 @@ pub type Audit {
   pub readonly outcomes: List<Outcome>,  // One for each product.
   pub readonly dangers: List<Danger>,
   pub readonly pairs: List<Pair>,
+  pub readonly warnings: List<Text>,
 }
 
 // A dangerous stack, and the products whose floors it breaks.
@@ -28,6 +30,7 @@ pub fn run(stacking: Stacking, take products: List<Product>, limits: Limits) -> 
     sale: stacking.sale,
     dangers: group_by_stack(products, outcomes),
     pairs: pairs.find(stacking, products),
+    warnings: warnings.find(stacking.sale, products),
     products,
     outcomes,
   }

@@ -91,6 +91,14 @@ test "a stack is reported once, with its deepest breach, and a cut list is flagg
   })
 }
 
+test "a misspelled category gets a warning" with scenarios {
+  with_tool(() => {
+    write_file("typo", "offer X\ndiscount 99%\ncategories tosy")
+    expect run_command("check catalog sale typo").stdout
+      .starts_with("== Warnings: 2 ==\n  X names tosy, which has no products\n")
+  })
+}
+
 test "bad input gets a message and no report" with scenarios {
   with_tool(() => {
     write_file("bad", "offer X\ndiscount 5\nexcludes TENHT")

@@ -18,6 +18,7 @@ pub fn of_audit(audit: Audit, shows_all: Bool) -> Text {
     (edit to, pair) => add_pair(edit to, audit, pair),
   )
   add_unfinished(edit out, audit)
+  out.section("Warnings", audit.warnings, (edit to, warning) => to.line("  {warning}"))
   add_summary(edit out, audit)
   out.text
 }
