@@ -36,6 +36,11 @@ fn clash(a: Offer, b: Offer) -> Bool {
 
 pub fn Stacking.can_pair(self, a: OfferId, b: OfferId) -> Bool { not @clashes[a].has(b) }
 
+// Whether adding `id` to a stack can rule out a payment method that `other` takes.
+pub fn Stacking.narrows_payments(self, id: OfferId, other: OfferId) -> Bool {
+  not @payments[id].has_all(@payments[other])
+}
+
 // Returns the candidates that can join this stack. Date ranges that overlap in pairs all share a
 // day, but that isn't so of payment methods, which are compared with the whole stack's.
 pub fn Stacking.additions(self, stack: [OfferId], candidates: [OfferId]) -> List<OfferId> {
