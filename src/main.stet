@@ -6,6 +6,7 @@ import ./audit
 import ./budget { Steps }
 import ./catalog
 import ./floors { Limits, StackLimit, Verdict }
+import ./groups
 import ./rule_files
 import ./source { Mistake, Source }
 import ./stacking { Stacking }
@@ -29,15 +30,21 @@ data Options {
 type Command =
   // find dangerous stacks and order-dependent pairs
   | check(catalog: cli.File, rules: RuleFiles, Check)
+  | groups(catalog: cli.File, rules: RuleFiles, Groups)  // list what stacks on one product
 
 data Check {
   max_stacks: StackLimit = 20,  // list at most N dangerous stacks for a product
+}
+
+data Groups {
+  sku: Text,  // the product to look at
 }
 
 type RuleFiles = List<cli.File> where it.size > 0
 
 Options is cli.Cli { command as "COMMAND" }
 Check is cli.Cli
+Groups is cli.Cli { sku as "--sku SKU" }
 
 fn read_source(file: cli.File) -> Source {
   text = io.read_text(file.path()) catch e { fail Mistake { message: "{e.unquoted()}" } }
@@ -54,20 +61,34 @@ fn print(report: Str) {
   }
 }
 
-fn run(options: Options) -> u8 {
+fn run_check(stacking: Stacking, catalog_file: Source, check: Check, options: Options) -> Verdict {
+  limits = Limits { steps: options.steps, stacks: check.max_stacks }
+  found = audit.run(stacking, catalog.parse(catalog_file), limits)
+  print(text_report.of_audit(found, options.all))
+  found.verdict()
+}
+
+fn run_groups(stacking: Stacking, catalog_file: Source, sku: Str, options: Options) -> Verdict {
+  products = catalog.parse(catalog_file)
+  product = products.first_where(each => each.sku == sku)
+    else fail Mistake { message: "{catalog_file.name}: there's no product {sku}" }
+
+  survey = groups.survey(stacking, product, options.steps)
+  print(text_report.of_survey(stacking.sale, survey, options.all))
+  survey.verdict()
+}
+
+fn run(options: Options) -> Verdict {
   match options.command {
-    :check(catalog_file, rules, check) => {
-      limits = Limits { steps: options.steps, stacks: check.max_stacks }
-      found = audit.run(read_rules(rules), catalog.parse(read_source(catalog_file)), limits)
-      print(text_report.of_audit(found, options.all))
-      exit_code(found.verdict())
-    }
+    :check(file, rules, check) => run_check(read_rules(rules), read_source(file), check, options)
+    :groups(file, rules, which) =>
+      run_groups(read_rules(rules), read_source(file), which.sku, options)
   }
 }
 
 fn main() -> u8 {
   options = cli.read<Options>("stackcheck") catch e { return cli.report(e) }
-  run(options) catch mistake {
+  exit_code(run(options)) catch mistake {
     io.report(exit_trouble, "stackcheck: {system.unquoted_line(mistake.message)}")
   }
 }

@@ -91,6 +91,39 @@ test "a stack is reported once, with its deepest breach, and a cut list is flagg
   })
 }
 
+test "the whole report of groups" with scenarios {
+  report = """
+    == Groups that can apply together: 1 ==
+
+    UPI50 takes off at most ₹50.00.
+      For example, PEN on 2027-10-10, paid by upi:
+        list price                       ₹80.00
+        UPI50       ₹50.00 off  -₹50.00  ₹30.00
+
+    PEN, with a floor of ₹30.00, is safe.
+
+    """
+
+  with_tool(() => {
+    expect run_command("groups catalog sale offers --sku PEN") == CommandResult { stdout: report }
+    expect run_command("groups catalog sale offers --sku KITE").exit_code == 1
+    expect run_command("groups catalog sale offers --sku INK")
+      == refusal("catalog: there's no product INK")
+  })
+}
+
+test "groups flags a list or a price that it hasn't settled" with scenarios {
+  with_tool(() => {
+    hurried = run_command("groups catalog sale offers --sku PEN --steps 0")
+    expect hurried.exit_code == 3 and hurried.stdout.contains("There may be other groups.")
+
+    write_file("many", List.filled_by(20, n => "offer N{n}\ndiscount 1.{n + 10}%\n").join(""))
+    bounded = run_command("groups catalog sale many --sku PEN --steps 5000")
+    expect bounded.exit_code == 0 and bounded.stdout.contains("That's a bound.")
+    expect bounded.stdout.contains("The lowest price of 1 group is only bounded.")
+  })
+}
+
 test "a misspelled category gets a warning" with scenarios {
   with_tool(() => {
     write_file("typo", "offer X\ndiscount 99%\ncategories tosy")

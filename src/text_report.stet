@@ -1,9 +1,13 @@
 // The reports that people read.
 import ./audit { Audit, Danger }
+import ./catalog { Product }
 import ./floors { Outcome }
+import ./groups { Group, Survey }
 import ./money { rupees }
 import ./page { Page }
 import ./pairs { Pair }
+import ./receipt { Receipt }
+import ./sale { Sale }
 
 pub fn of_audit(audit: Audit, shows_all: Bool) -> Text {
   var out = Page(shows_all)
@@ -25,13 +29,12 @@ pub fn of_audit(audit: Audit, shows_all: Bool) -> Text {
 
 fn add_danger(edit out: Page, audit: Audit, danger: Danger) {
   example = audit.example(danger.deepest)
-  floor = example.purchase.product.floor
   name = page.stack_name(audit.sale, danger.deepest.order.offers)
   out.paragraph("{name} breaks the floor of {danger.products.size.with_noun("product")}:")
   out.names(audit.skus(danger.products))
   out.line("  For example, {page.describe(example.purchase)}:")
   out.receipt(example)
-  out.line("  That's {rupees(floor - example.total)} below its floor of {rupees(floor)}.")
+  add_shortfall(edit out, example)
 }
 
 fn add_pair(edit out: Page, audit: Audit, pair: Pair) {
@@ -95,4 +98,56 @@ fn add_summary(edit out: Page, audit: Audit) {
     ],
     [:right, :left],
   )
+}
+
+pub fn of_survey(sale: Sale, survey: Survey, shows_all: Bool) -> Text {
+  product = survey.product
+  var out = Page(shows_all)
+  out.section(
+    "Groups that can apply together",
+    survey.groups,
+    (edit to, group) => add_group(edit to, sale, product, group),
+  )
+
+  inexact_count = survey.groups.count(group => not group.is_exact())
+  if inexact_count > 0 or not survey.has_every_group {
+    out.paragraph("== Unfinished searches ==")
+    if not survey.has_every_group { out.line("  There may be other groups.") }
+    if inexact_count > 0 {
+      out.line("  The lowest price of {inexact_count.with_noun("group")} is only bounded.")
+    }
+
+    out.line("  Raise --steps to look further.")
+  }
+
+  finding = match survey.verdict() {
+    :safe => "is safe"
+    :breaks_floor => "can be sold below the floor"
+    :undecided => "is NOT known to be safe"
+  }
+
+  out.paragraph("{product.sku}, with a floor of {rupees(product.floor)}, {finding}.")
+  out.text
+}
+
+fn add_group(edit out: Page, sale: Sale, product: Product, group: Group) {
+  example = receipt.example(sale, product, group.cheapest.offers)
+  least = rupees(product.price - example.total)
+  most = rupees(product.price - group.lowest_possible)
+  name = page.stack_name(sale, group.cheapest.offers)
+  out.paragraph("{name} takes off at most {most}.")
+  if not group.is_exact() {
+    out.line("  That's a bound. The most that was found is {least}.")
+  }
+
+  out.line("  For example, {page.describe(example.purchase)}:")
+  out.receipt(example)
+  add_shortfall(edit out, example)
+}
+
+fn add_shortfall(edit out: Page, example: Receipt) {
+  floor = example.purchase.product.floor
+  if example.total < floor {
+    out.line("  That's {rupees(floor - example.total)} below its floor of {rupees(floor)}.")
+  }
 }
