@@ -7,6 +7,7 @@ import ./budget { Steps }
 import ./catalog
 import ./floors { Limits, StackLimit, Verdict }
 import ./groups
+import ./json_report
 import ./rule_files
 import ./source { Mistake, Source }
 import ./stacking { Stacking }
@@ -22,6 +23,7 @@ table exit_code(verdict: Verdict) -> u8 {
 
 // Finds the offers that stack too far.
 data Options {
+  json: Bool,                // print the whole report as JSON
   all: Bool,                 // show long lists in full
   steps: Steps = 1_000_000,  // give up on a product after N steps of searching
   command: Command,
@@ -64,7 +66,13 @@ fn print(report: Str) {
 fn run_check(stacking: Stacking, catalog_file: Source, check: Check, options: Options) -> Verdict {
   limits = Limits { steps: options.steps, stacks: check.max_stacks }
   found = audit.run(stacking, catalog.parse(catalog_file), limits)
-  print(text_report.of_audit(found, options.all))
+  print(
+    if options.json {
+      json_report.of_audit(found)
+    } else {
+      text_report.of_audit(found, options.all)
+    }
+  )
   found.verdict()
 }
 
@@ -74,7 +82,14 @@ fn run_groups(stacking: Stacking, catalog_file: Source, sku: Str, options: Optio
     else fail Mistake { message: "{catalog_file.name}: there's no product {sku}" }
 
   survey = groups.survey(stacking, product, options.steps)
-  print(text_report.of_survey(stacking.sale, survey, options.all))
+  sale = stacking.sale
+  print(
+    if options.json {
+      json_report.of_survey(sale, survey)
+    } else {
+      text_report.of_survey(sale, survey, options.all)
+    }
+  )
   survey.verdict()
 }
 

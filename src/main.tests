@@ -124,6 +124,13 @@ test "groups flags a list or a price that it hasn't settled" with scenarios {
   })
 }
 
+test "--json changes the report, and not the exit code" with scenarios {
+  with_tool(() => {
+    result = run_command("{each("check", "groups --sku KITE")} catalog sale offers --json")
+    expect result.exit_code == 1 and result.stdout.starts_with(`{"verdict":"breaks_floor",`)
+  })
+}
+
 test "a misspelled category gets a warning" with scenarios {
   with_tool(() => {
     write_file("typo", "offer X\ndiscount 99%\ncategories tosy")
