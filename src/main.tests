@@ -71,6 +71,7 @@ test "a safe sale exits with 0, but with 3 if its search is left unfinished" wit
 
     hurried = run_command("check catalog sale offers --steps 2")
     expect hurried.exit_code == 3
+    expect hurried.stdout.contains("Any stack above may also break these products' floors")
     expect hurried.stdout.contains(
       "NOT known to be safe. Raise --steps to decide (1 product):\n  KITE\n"
     )

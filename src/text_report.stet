@@ -56,6 +56,7 @@ fn add_unfinished(edit out: Page, audit: Audit) {
   if count == 0 { return }
 
   out.paragraph("== Unfinished searches: {count.with_commas()} ==")
+  out.line("Any stack above may also break these products' floors, even if it doesn't list them.")
   add_products(
     edit out,
     audit,
