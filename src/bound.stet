@@ -1,6 +1,8 @@
 // Bounds a stack's price without trying its orders.
+part proofs/bound
+
 import ./discount { Discount, Rounding }
-import ./money { Paise, full_rate }
+import ./money { Paise, Rate, full_rate }
 
 pub spec fn price_after(price: Paise, order: [Discount], rounding: Rounding) -> Paise {
   decreases order.size
@@ -25,7 +27,9 @@ pub fn precedence(discount: Discount) -> Int {
 
 // Returns a price that no order of these discounts goes below.
 pub fn lowest_price(price: Paise, discounts: [Discount], rounding: Rounding) -> Paise {
-  tested claim result <= price_after(price, discounts, rounding)
+  claim every order: [Discount] {
+    if is_permutation(order, discounts) { result <= price_after(price, order, rounding) }
+  }
 
   relaxed_price(price, discounts.sorted_by(each => precedence(each)), rounding)
 }
@@ -33,21 +37,54 @@ pub fn lowest_price(price: Paise, discounts: [Discount], rounding: Rounding) -> 
 // Each discount is made more generous in one of two ways. It loses its cap and gains a paisa for
 // rounding, or it becomes the flat amount that it would take off the full price. Exact percentages
 // commute, and flat amounts do the most when they come last, so there's then one worst order.
-// Either way is sound for any discount. The order given only decides how tight the bound is.
+// The order given only decides how tight the bound is.
 fn relaxed_price(price: Paise, discounts: [Discount], rounding: Rounding) -> Paise {
-  var scaled: Paise = price, flat_total = 0
-  for discount in discounts {
-    if discount is :percent(rate, cap) and scaled * rate <= (cap else price) * full_rate {
-      scaled = scaled * (full_rate - rate) / full_rate
-      flat_total += 1
-    } else {
-      flat_total += discount.amount_off(price, rounding)
-    }
+  claim every order: [Discount] {
+    if is_permutation(order, discounts) { result <= price_after(price, order, rounding) }
+  }
 
+  var scaled: Paise = price, flat_total = 0
+  spec var all_kept: [Int] = []
+  spec var all_flats: [Int] = []
+  for at, discount in discounts {
+    invariant are_relaxed(discounts[..at], all_kept, all_flats, price, rounding)
+    invariant flat_total == all_flats.sum() and 0 <= flat_total <= scaled
+    invariant scaled * scale(at) <= price * product(all_kept)
+
+    (kept, flat) = relax(discount, price, scaled, rounding)
+    proof rounds_down(scaled, kept, scale(at), price, product(all_kept))
+    scaled = scaled * kept / full_rate
+    flat_total += flat
     if flat_total >= scaled { return 0 }
+
+    spec all_kept = all_kept + [kept]
+    spec all_flats = all_flats + [flat]
+  }
+
+  prove every order: [Discount] {
+    if is_permutation(order, discounts) {
+      scaled - flat_total <= price_after(price, order, rounding)
+    }
+  } by {
+    if is_permutation(order, discounts) {
+      any_order(order, discounts, all_kept, all_flats, price, price, rounding)
+    }
   }
 
   scaled - flat_total
+}
+
+// Returns a rate of the price to keep and a flat amount, which together are at least as generous
+// as the discount. Either choice is sound, and the tighter one depends on whether the cap binds at
+// `scaled`.
+fn relax(discount: Discount, price: Paise, scaled: Paise, rounding: Rounding) -> (Rate, Paise) {
+  claim is_relaxed(discount, result.0, result.1, price, rounding)
+
+  if discount is :percent(rate, cap) and scaled * rate <= (cap else price) * full_rate {
+    (full_rate - rate, 1)
+  } else {
+    (full_rate, discount.amount_off(price, rounding))
+  }
 }
 
 // Returns one discount that can stand in for a choice between two, on any price up to `price`.

@@ -13,6 +13,16 @@ test "the bound with no discounts, and with too many" {
   expect lowest_price(money.max_paise, List.filled(100_000, :flat(money.max_paise)), :up) == 0
 }
 
+test "the bound is no higher than the price in the order given" (
+  price: Paise,
+  stack: List<Discount>,
+  rounding: Rounding,
+) {
+  var left = price
+  for discount in stack { left = discount.apply(left, rounding) }
+  expect lowest_price(price, stack, rounding) <= left
+}
+
 test "a choice of percentages takes the larger rate and the larger amount" {
   expect either(:percent(2000, 100), :percent(500, none), 10_000, :down) == :percent(2000, 500)
   expect either(:flat(700), :percent(500, none), 10_000, :down) == :flat(700)
