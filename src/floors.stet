@@ -27,7 +27,10 @@ pub fn Outcome.verdict(self) -> Verdict {
 
 pub fn check(stacking: Stacking, product: Product, limits: Limits) -> Outcome {
   // An unfinished search is always flagged, and never certifies the product.
-  claim if result.stop is none { Search.run returned _ }
+  claim if result.stop is none {
+    Search.run returned _ and Budget.spend never failed OutOfSteps
+  }
+
   claim if result.verdict() is :safe { Search.run returned _ and result.breaches.is_empty() }
 
   var search = Search { stacking, product, budget: Budget(limits.steps), max_stacks: limits.stacks }
@@ -64,6 +67,8 @@ fn Search.run(edit self) {
 
 // Visits the stacks that add some of `candidates` to `chosen`, which keeps to the floor by itself.
 fn Search.extend(edit self, chosen: [OfferId], candidates: [OfferId]) {
+  claim if succeeds { Budget.spend never failed OutOfSteps }
+
   for at, id in candidates {
     in_reach = chosen + candidates[at..]
     @budget.spend(in_reach.size)

@@ -32,17 +32,30 @@ pub fn Survey.verdict(self) -> Verdict {
 
 // Listing the groups may take `steps`, and their orders then share as many again.
 pub fn survey(stacking: Stacking, product: Product, steps: Steps) -> Survey {
-  claim if result.has_every_group { Search.visit returned _ }
+  claim if result.has_every_group { list_groups returned (_, true) }
 
-  var search = Search { stacking, budget: Budget(steps) }, has_every_group = true
-  search.visit([], stacking.offers_for(product), []) catch OutOfSteps(_) { has_every_group = false }
-
-  stacks = search.found
+  (stacks, has_every_group) = list_groups(stacking, product, steps)
   groups = stacks.map(stack => measure(stacking, product.price, stack, steps / stacks.size))
   Survey { product, groups: groups.sorted_by(group => group.cheapest.price), has_every_group }
 }
 
+// Returns the groups that were found, and whether that's all of them.
+fn list_groups(stacking: Stacking, product: Product, steps: Steps) -> (List<List<OfferId>>, Bool) {
+  claim if result.1 { Budget.spend never failed OutOfSteps }
+
+  var search = Search { stacking, budget: Budget(steps) }
+  search.visit([], stacking.offers_for(product), []) catch OutOfSteps(_) {
+    return (search.found, false)
+  }
+
+  (search.found, true)
+}
+
 fn measure(stacking: Stacking, price: Paise, stack: [OfferId], steps: Steps) -> Group {
+  // If the search is cut short, only the bound that needs no search is given.
+  claim result.lowest_possible == ordering.lowest_possible(stacking, price, stack)
+    or Budget.spend never failed OutOfSteps
+
   var cheapest = ordering.likely_cheapest(stacking, price, stack), allowance = Budget(steps)
   loop {
     cheaper = ordering.find_below(
@@ -64,6 +77,8 @@ type Search { stacking: read Stacking, budget: Budget, found: List<List<OfferId>
 // This is the Bron–Kerbosch search for maximal cliques. Both `candidates` and `passed` can join
 // `chosen`, but the groups that have one of `passed` in them have already been found.
 fn Search.visit(edit self, chosen: [OfferId], candidates: [OfferId], passed: [OfferId]) {
+  claim if succeeds { Budget.spend never failed OutOfSteps }
+
   joiners = candidates + passed
   @budget.spend(chosen.size + joiners.size * candidates.size)
   pivot = joiners.min_by(joiner => candidates.count(id => @may_keep_out(id, joiner))) else {

@@ -1,6 +1,6 @@
 // Searches the orders in which one stack's offers can be applied.
 import ./bound
-import ./budget { Budget }
+import ./budget { Budget, OutOfSteps }
 import ./money { Paise }
 import ./sale { OfferId }
 import ./stacking { Stacking }
@@ -51,6 +51,8 @@ fn Search.finish(
   remaining: [OfferId],
   edit budget: Budget,
 ) -> List<OfferId>? {
+  claim if succeeds { Budget.spend never failed OutOfSteps }
+
   budget.spend(remaining.size)
   if @stacking.price_after(price, remaining) < @target { return remaining }
   if lowest_possible(@stacking, price, remaining) >= @target { return none }
