@@ -19,6 +19,10 @@ test "each dangerous stack is found, without its spare offers" {
   expect check(stacking, product("1000", "900"), ample).stacks() == [[0, 1], [1, 3], [4]]
 }
 
+test "an offer that looks large at the list price is dropped if the breach doesn't need it" {
+  expect check(offers(["50%", "10%", "90"]), product("1000", "420"), ample).stacks() == [[0, 2]]
+}
+
 test "a list price below the floor needs no offer" {
   expect check(offers(["5"]), product("10", "11"), ample).stacks() == [[]]
 }

@@ -1,3 +1,4 @@
+import random
 import ./budget { OutOfSteps }
 import ./fixtures { offers }
 import ./model
@@ -47,4 +48,23 @@ test "the search finds the model's lowest price, to the paisa" (seed: u64, has_c
   order = find_below(stacking, price, stack, lowest + 1, edit steps) else panic("it was missed")
   expect order.offers.sorted() == stack
   expect order.price == lowest and world.price_after(price, order.offers) == lowest
+}
+
+// Here the bound rules out almost nothing, so the search leans on what it remembers.
+test "the lowest price is found when only rounding tells the orders apart" (seed: u64) {
+  var world = model.random_world(seed), rng = random.new(seed)
+  rule = world.rules[0]
+  world.rules = List.filled_by(6, _ => model.Rule {
+    ..rule,
+    rate: rng.below(2000),
+    limit: none,
+    excluded: none,
+  })
+
+  stacking = fixtures.stacking_of(world.rule_file())
+  stack: List<OfferId> = [0, 1, 2, 3, 4, 5]
+  price = 1000 + rng.below(100_000)
+  lowest = world.lowest_price(price, stack)
+  var steps = Budget(1_000_000)
+  expect find_below(stacking, price, stack, lowest + 1, edit steps)?.price == lowest
 }
