@@ -1,0 +1,37 @@
+#!/bin/sh
+# Checks a sale of 200 offers from 40 teams against 100,000 products, whose verdicts are known.
+set -eu
+
+# There are eight groups, and the best offer of each is 5% off, with any payment on the first day.
+awk 'BEGIN {
+  print "sale 2027-10-10 to 2027-10-20\naccepts upi, card, cash\nrounding down"
+  split("upi card cash", methods)
+  for (n = 0; n < 200; n++) {
+    print "offer O" n "\nteam T" n % 40 "\ngroup G" n % 8
+    if (n < 8) { print "discount 5%\ndates 2027-10-10"; continue }
+    print "discount " 1 + n % 4 "% up to " 50 * (1 + n % 7) "\npayments " methods[1 + n % 3]
+    print "categories d" n % 11 "\ndates 2027-10-" 10 + n % 9 " to 2027-10-20"
+  }
+}' > rules
+
+# Eight offers of 5% leave 66.3% of a price. One floor in ten is above that, and the rest are below.
+awk 'BEGIN {
+  print "sku,category,price,floor"
+  for (n = 0; n < 100000; n++) {
+    hundreds = 2 + n % 997
+    print "P" n ",d" n % 11 "/s" n % 13 "," hundreds * 100 "," hundreds * (n % 10 ? 66 : 67)
+  }
+}' > catalog
+
+code=0
+"$PROGRAM" check catalog rules > out || code=$?
+test "$code" = 1
+tail -3 out > counts
+diff - counts <<'END'
+    10,000  can be sold below the floor
+         0  undecided
+    90,000  safe
+END
+
+"$PROGRAM" groups catalog rules --sku P1 > out
+grep -qF 'P1, with a floor of ₹198.00, is safe.' out
