@@ -14,3 +14,15 @@ The spec is a short brief, so these were decided here. Each should be compared w
 4. An unfinished search never certifies a product as safe, and is always flagged.
 5. If a product is called safe, no purchase of it costs less than its floor, whatever the offers and their order.
 6. No false alarms: a dangerous stack's example really is below the floor, and an order-dependent pair's example really has two prices.
+
+## Other rules
+- A price equal to the floor is safe. A list price below its floor is a dangerous stack of no offers.
+- Only the days of the sale are checked, even for an offer that runs longer.
+- A pair counts even if rounding is its only difference. It doesn't count if its order matters only after a third offer, though the floor search covers that.
+- Pairs and warnings don't change the exit code.
+- `check` lists first the stacks that affect the most products. Its example is the deepest breach that it came across, which needn't be the cheapest order. `groups` looks for that.
+- If the steps run out just after a product's first breach is found, that stack is still reported, and may have offers to spare.
+- In `groups`, listing the groups gets `--steps`, and their orders share as many again. So it and `check` can differ in what they leave undecided.
+- Names, categories and payment methods ignore case, but a sku doesn't.
+- An unknown keyword, payment method or excluded name is refused. So are a repeated offer or sku, an offer or group called `all`, a group with an offer's name, and a catalog with no products.
+- An amount has at most two decimals and is at most ₹1 lakh crore. Its commas may be Indian or Western. A percentage has at most two decimals and is at most 100.

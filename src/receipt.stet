@@ -1,4 +1,4 @@
-// Example purchases. Reports show nothing but a Receipt, and only this module can make one, so the
+// Example purchases. Each one in a report is a Receipt, which only this module can make, so the
 // rules about examples hold whatever a search does.
 import ./catalog { Product }
 import ./discount { Rounding }
