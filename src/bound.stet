@@ -49,6 +49,8 @@ fn relaxed_price(price: Paise, discounts: [Discount], rounding: Rounding) -> Pai
   for at, discount in discounts {
     invariant are_relaxed(discounts[..at], all_kept, all_flats, price, rounding)
     invariant flat_total == all_flats.sum() and 0 <= flat_total <= scaled
+
+    // `scaled` is at most what the rates would leave with no rounding.
     invariant scaled * scale(at) <= price * product(all_kept)
 
     (kept, flat) = relax(discount, price, scaled, rounding)

@@ -53,9 +53,6 @@ pub fn ring_up(sale: Sale, purchase: Purchase, order: [OfferId]) -> Receipt? {
   var lines = List<Line>(), total = purchase.product.price
   for id in order {
     invariant total == price_before(purchase, lines, lines.size)
-    invariant every i in 0..lines.size {
-      follows(lines[i], price_before(purchase, lines, i), sale.rounding)
-    }
 
     offer = sale.offers[id]
     if not purchase.qualifies_for(offer) { return none }

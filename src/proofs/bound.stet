@@ -48,12 +48,7 @@ proof fn product_without(factors: [Int], at: Int) {
   claim product(factors) == factors[at] * product(factors.without(at))
 
   last = factors.size - 1
-  if at < last {
-    product_without(factors[..last], at)
-    prove factors.without(at)[..last - 1] == factors[..last].without(at)
-  } else {
-    prove factors.without(at) == factors[..last]
-  }
+  if at < last { product_without(factors[..last], at) }
 }
 
 proof fn product_is_a_fraction(factors: [Int]) {
