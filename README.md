@@ -73,5 +73,5 @@ An offer is a line `offer NAME`, and then any of these lines, once each. Only `d
 
 **Only tested**
 - That a finished search misses nothing, so that "safe" is right and the lists are complete. The searches are compared with a separate model that tries every purchase and every order, on random sales of up to seven offers.
-- Reading the files, and printing the findings.
+- Reading the files, printing the findings, and the exit codes.
 - Size. One test has 200 offers and 100,000 products. On four cores, a random sale of 300 offers against that many took 4 seconds. With 1,000 offers it left about 1% of products undecided, and a hundred times the steps settled only half of those.

@@ -25,6 +25,12 @@ pub data Danger { products: List<Size>, deepest: Breach }
 pub data Breach { product: Size, order: Order, shortfall: Paise }
 
 pub fn run(stacking: Stacking, take products: List<Product>, limits: Limits) -> Audit {
+  // No product is left out of the verdict on the sale.
+  claim result.products == old products and result.outcomes.size == result.products.size
+  claim every index, product in result.products {
+    result.outcomes[index] == floors.check(stacking, product, limits)
+  }
+
   outcomes = parallel.map(products, product => floors.check(stacking, product, limits))
   Audit {
     sale: stacking.sale,
