@@ -3,21 +3,26 @@
 import random
 
 const day_count = 5  // The sale leaves out the first and the last of them.
+const group_count = 3
 const methods: List<Text> = ["upi", "card", "cash"]
-const paths: List<Text> = ["a", "a/x", "a/xy", "b"]
+const paths: List<Text> = ["a", "a/x", "a/xy", "a/x/b", "b", "b/x"]
 const roundings: List<Text> = ["down", "up", "half-up", "half-even"]
+
+// Tiny prices make rounding and ties matter, and the last is the most that a file may hold.
+const scales: List<Int> = [40, 1000, 500_000, 50_000_000, 100_000_000_000_000]
 
 pub data Rule {
   rate: Int?,
   limit: Int?,  // The cap, or with no rate the flat amount.
-  only: Text?,
-  never_on: Text?,
+  only: List<Text>,
+  never_on: List<Text>,
   minimum: Int,
   first_day: Int,
   last_day: Int,
   payments: List<Text>,
-  group: Int?,
-  excluded: Int?,
+  groups: List<Int>,
+  excluded: List<Int>,
+  excluded_groups: List<Int>,
   is_alone: Bool,
 }
 
@@ -25,6 +30,18 @@ pub data Item { path: Text, price: Int, floor: Int }
 pub data World { rounding: Text, rules: List<Rule>, items: List<Item> }
 
 fn pick<T: Copy>(edit rng: random.Rng, choices: [T]) -> T { choices[rng.below(choices.size)] }
+
+// One time in `odds`, picks one to three of the choices, which may repeat.
+fn sometimes<T: Copy>(edit rng: random.Rng, odds: Int, choices: [T]) -> List<T> {
+  var picked = List<T>()
+  if rng.below(odds) == 0 {
+    for _ in 0..=rng.below(3) { picked.push(pick(edit rng, choices)) }
+  }
+
+  picked
+}
+
+fn ids(count: Int) -> List<Int> { List.filled_by(count, id => id) }
 
 fn random_rule(edit rng: random.Rng, scale: Int, rule_count: Int) -> Rule {
   kind = rng.below(4)
@@ -39,8 +56,8 @@ fn random_rule(edit rng: random.Rng, scale: Int, rule_count: Int) -> Rule {
   Rule {
     rate: if kind > 0 { rate } else { none },
     limit: if kind < 3 { rng.below(scale / 4) } else { none },
-    only: if rng.below(5) == 0 { pick(edit rng, paths) } else { none },
-    never_on: if rng.below(8) == 0 { pick(edit rng, paths) } else { none },
+    only: sometimes(edit rng, 5, paths),
+    never_on: sometimes(edit rng, 8, paths),
     minimum: if rng.below(5) == 0 { rng.below(scale) } else { 0 },
     first_day,
     last_day: if rng.below(4) == 0 { first_day + rng.below(2) } else { day_count },
@@ -49,21 +66,28 @@ fn random_rule(edit rng: random.Rng, scale: Int, rule_count: Int) -> Rule {
     } else {
       methods.filter(each => each != methods.get(skipped))
     },
-    group: if rng.below(3) == 0 { rng.below(2) } else { none },
-    excluded: if rng.below(5) == 0 { rng.below(rule_count) } else { none },
+    groups: sometimes(edit rng, 3, ids(group_count)),
+    excluded: sometimes(edit rng, 6, ids(rule_count)),
+    excluded_groups: sometimes(edit rng, 6, ids(group_count)),
     is_alone: rng.below(20) == 0,
   }
 }
 
-// Tiny prices make rounding and ties matter.
 pub fn random_world(seed: u64) -> World {
   var rng = random.new(seed)
-  scale = pick(edit rng, [40, 1000, 500_000])
+  scale = pick(edit rng, scales)
   rule_count = 1 + rng.below(7)
   var world = World { rounding: pick(edit rng, roundings), rules: [], items: [] }
   for _ in 0..rule_count { world.rules.push(random_rule(edit rng, scale, rule_count)) }
+
+  // A rule file can only exclude a group that has an offer in it.
+  groups = world.rules.flat_map(rule => rule.groups)
+  for edit rule in world.rules { rule.excluded_groups.retain(group => groups.has(group)) }
+
   for _ in 0..3 {
-    price = rng.below(scale)
+    // Some prices are at an offer's minimum, or a paisa short of it.
+    edge = pick(edit rng, world.rules).minimum
+    price = if edge > 0 { edge - rng.below(2) } else { rng.below(scale) }
     world.items.push(Item { path: pick(edit rng, paths), price, floor: rng.below(price + 2) })
   }
 
@@ -72,6 +96,11 @@ pub fn random_world(seed: u64) -> World {
 
 fn written(paise: Int) -> Text { "{paise / 100}.{(paise % 100).zero_pad(2)}" }
 
+fn list_line(keyword: Str, names: [Text]) -> Text {
+  if names.is_empty() { "" } else { "{keyword} {names.join(", ")}\n" }
+}
+
+// Some lines that have a default are left out, and `excludes` names things in another case.
 pub fn World.rule_file(self) -> Text {
   var text = "sale 2027-10-02 to 2027-10-04\naccepts upi, card, cash\nrounding {@rounding}\n"
   for id, rule in @rules {
@@ -79,16 +108,22 @@ pub fn World.rule_file(self) -> Text {
     if rule.rate is some(rate) { text.add("{written(rate)}%") }
     if rule.rate is not none and rule.limit is not none { text.add(" up to ") }
     if rule.limit is some(limit) { text.add(written(limit)) }
-    text.add("\nminimum {written(rule.minimum)}\npayments {rule.payments.join(",")}\n")
-    text.add("dates 2027-10-0{rule.first_day} to 2027-10-0{rule.last_day}\n")
-    if rule.only is some(path) { text.add("categories {path}\n") }
-    if rule.never_on is some(path) { text.add("except {path}\n") }
-    if rule.group is some(group) { text.add("group g{group}\n") }
-    if rule.is_alone {
-      text.add("excludes all\n")
-    } else if rule.excluded is some(other) {
-      text.add("excludes o{other}\n")
+    text.add("\n")
+
+    is_full = id % 2 == 0
+    if is_full or rule.minimum > 0 { text.add("minimum {written(rule.minimum)}\n") }
+    if is_full or rule.payments != methods { text.add("payments {rule.payments.join(",")}\n") }
+    if is_full or rule.first_day > 1 or rule.last_day < day_count {
+      text.add("dates 2027-10-0{rule.first_day} to 2027-10-0{rule.last_day}\n")
     }
+
+    text.add(list_line("categories", rule.only))
+    text.add(list_line("except", rule.never_on))
+    text.add(list_line("group", rule.groups.map(group => "g{group}")))
+
+    var excluded = rule.excluded.map(other => "O{other}")
+    if rule.is_alone { excluded.push("all") }
+    text.add(list_line("excludes", excluded + rule.excluded_groups.map(group => "G{group}")))
   }
 
   text
@@ -112,12 +147,14 @@ pub fn World.accepts(self, item: Item, day: Int, payment: Str, stack: [Int]) -> 
     rule = @rules[id]
     if item.price < rule.minimum or not rule.payments.has(payment) { return false }
     if day < rule.first_day or day > rule.last_day { return false }
-    if rule.only is some(path) and not is_inside(item.path, path) { return false }
-    if rule.never_on is some(path) and is_inside(item.path, path) { return false }
+    if rule.only.size > 0 and not rule.only.any(path => is_inside(item.path, path)) { return false }
+    if rule.never_on.any(path => is_inside(item.path, path)) { return false }
     for other_at, other in stack {
       if other_at == at { continue }
-      if other == id or rule.is_alone or rule.excluded == other { return false }
-      if rule.group is not none and rule.group == @rules[other].group { return false }
+      if other == id or rule.is_alone or rule.excluded.has(other) { return false }
+      for group in @rules[other].groups {
+        if rule.groups.has(group) or rule.excluded_groups.has(group) { return false }
+      }
     }
   }
 

@@ -58,7 +58,8 @@ test "the lowest price is found when only rounding tells the orders apart" (seed
     ..rule,
     rate: rng.below(2000),
     limit: none,
-    excluded: none,
+    excluded: [],
+    excluded_groups: [],
   })
 
   stacking = fixtures.stacking_of(world.rule_file())
