@@ -88,3 +88,20 @@ test "the dangerous stacks are exactly the model's, and no small budget certifie
     }
   }
 }
+
+test "the dangerous stacks of a large sale are the model's" (seed: u64) {
+  world = model.large_world(seed)
+  lowest = world.lowest_prices(world.items[0])
+  prices = lowest.values().sorted()
+  stacking = fixtures.stacking_of(world.rule_file())
+  first = fixtures.products_of(world.catalog_file())[0]
+  for floor in [prices[0], prices[0] + 1, prices[prices.size / 4]] {
+    expected = lowest.keys().filter(stack => {
+      lowest[stack] < floor and stack.all(id => lowest[stack.filter(each => each != id)] >= floor)
+    })
+
+    limits = Limits { steps: 100_000_000, stacks: 100_000 }
+    outcome = check(stacking, Product { ..first, floor }, limits)
+    expect outcome.stacks() == expected.sorted() and outcome.stop is none
+  }
+}

@@ -47,3 +47,19 @@ test "the groups and their prices are the model's, and a hurried survey claims n
     }
   }
 }
+
+test "the groups of a large sale and their prices are the model's" (seed: u64) {
+  world = model.large_world(seed)
+  lowest = world.lowest_prices(world.items[0])
+  eligible = lowest.keys().filter(stack => stack.size == 1)
+  largest =
+    lowest.keys().filter(stack => not eligible.any(one => lowest.has((stack + one).sorted())))
+
+  stacking = fixtures.stacking_of(world.rule_file())
+  found = survey(stacking, fixtures.products_of(world.catalog_file())[0], 1_000_000_000)
+  expect found.has_every_group and found.stacks() == largest.sorted()
+  for group in found.groups {
+    expect group.is_exact()
+    expect group.lowest_possible == lowest[group.cheapest.offers.map(id => Int(id)).sorted()]
+  }
+}

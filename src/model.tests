@@ -1,4 +1,4 @@
-// A slow model of the spec, which tries every purchase and every order on a small random sale.
+// A slow model of the spec, which tries every purchase and every order on a random sale.
 // It calls nothing of the program's, and reaches it only through the files that it writes.
 import random
 
@@ -75,8 +75,30 @@ fn random_rule(edit rng: random.Rng, scale: Int, rule_count: Int) -> Rule {
 
 pub fn random_world(seed: u64) -> World {
   var rng = random.new(seed)
-  scale = pick(edit rng, scales)
   rule_count = 1 + rng.below(7)
+  world_of(edit rng, rule_count)
+}
+
+// Has up to 150 offers, so that a set of them takes several words. Ten to sixteen are for the
+// catalog's categories, which keeps the stacks few enough to list.
+pub fn large_world(seed: u64) -> World {
+  var rng = random.new(seed)
+  var shuffled = ids(16 + rng.below(135))
+  rng.shuffle(edit shuffled)
+  var world = world_of(edit rng, shuffled.size)
+  for id in shuffled[10 + rng.below(7)..] { world.rules[id].only = ["elsewhere"] }
+
+  // Without this, so many offers would nearly always make a product free.
+  for edit rule in world.rules {
+    rule.rate = rule.rate.map(rate => rate / 4)
+    rule.limit = rule.limit.map(limit => limit / 8)
+  }
+
+  world
+}
+
+fn world_of(edit rng: random.Rng, rule_count: Int) -> World {
+  scale = pick(edit rng, scales)
   var world = World { rounding: pick(edit rng, roundings), rules: [], items: [] }
   for _ in 0..rule_count { world.rules.push(random_rule(edit rng, scale, rule_count)) }
 
@@ -163,12 +185,16 @@ pub fn World.accepts(self, item: Item, day: Int, payment: Str, stack: [Int]) -> 
 
 // Returns every set of offers that can apply to this item together, the empty one included.
 pub fn World.stacks(self, item: Item) -> List<List<Int>> {
-  var subsets: List<List<Int>> = [[]]
-  for id in 0..@rules.size { subsets.append(subsets.map(subset => subset + [id])) }
+  var stacks: List<List<Int>> = [[]]
+  for id in ids(@rules.size).filter(id => @can_apply(item, [id])) {
+    stacks.append(stacks.map(stack => stack + [id]).filter(stack => @can_apply(item, stack)))
+  }
 
-  subsets.filter(
-    stack => [2, 3, 4].any(day => methods.any(method => @accepts(item, day, method, stack)))
-  )
+  stacks
+}
+
+fn World.can_apply(self, item: Item, stack: [Int]) -> Bool {
+  [2, 3, 4].any(day => methods.any(method => @accepts(item, day, method, stack)))
 }
 
 pub fn World.price_after(self, list_price: Int, order: [Int]) -> Int {
@@ -201,4 +227,27 @@ pub fn World.lowest_price(self, price: Int, stack: [Int]) -> Int {
   }
 
   lowest
+}
+
+// Returns each stack's lowest price, where there are too many orders to try. A lower price never
+// ends up as the higher one, so it tries each offer last, after the cheapest order of the others.
+pub fn World.lowest_prices(self, item: Item) -> Map<List<Int>, Int> {
+  var lowest = Map<List<Int>, Int>()
+  for stack in @stacks(item) {
+    prices = stack.map(id => @price_after(lowest[stack.filter(each => each != id)], [id]))
+    lowest[stack] = prices.min() else item.price
+  }
+
+  lowest
+}
+
+test "the model's shortcuts agree with trying every set and every order" (seed: u64) {
+  world = random_world(seed)
+  item = world.items[0]
+  var subsets: List<List<Int>> = [[]]
+  for id in 0..world.rules.size { subsets.append(subsets.map(subset => subset + [id])) }
+
+  stacks = subsets.filter(subset => world.can_apply(item, subset))
+  expect world.lowest_prices(item)
+    == Map.of(stacks, stack => (stack, world.lowest_price(item.price, stack)))
 }
