@@ -1,6 +1,7 @@
 // Example purchases. Each one in a report is a Receipt, which only this module can make, so the
 // rules about examples hold whatever a search does.
 import ./catalog { Product }
+import ./checkout
 import ./discount { Rounding }
 import ./money { Paise }
 import ./sale { Offer, OfferId, Purchase, Sale, are_exclusive }
@@ -14,11 +15,11 @@ pub type Receipt {
   pub readonly total: Paise,
 }
   // The purchase qualifies for all the offers named.
-  claim every line in @lines { @purchase.qualifies_for(line.offer) }
+  claim every line in @lines { checkout.qualifies(@purchase, line.offer) }
 
   // No offer is named twice, and no two exclude each other.
   claim every i in 0..@lines.size {
-    every j in 0..i { can_share(@lines[j].offer, @lines[i].offer) }
+    every j in 0..i { are_compatible(@lines[j].offer, @lines[i].offer) }
   }
 
   // Each discount is taken from the price that the one before it left.
@@ -27,7 +28,9 @@ pub type Receipt {
   }
   claim @total == price_before(@purchase, @lines, @lines.size)
 
-fn can_share(a: Offer, b: Offer) -> Bool { a.name != b.name and not are_exclusive(a, b) }
+spec fn are_compatible(a: Offer, b: Offer) -> Bool {
+  a.name != b.name and not checkout.excludes(a, b) and not checkout.excludes(b, a)
+}
 
 spec fn price_before(purchase: Purchase, lines: [Line], at: Int) -> Paise {
   if 1 <= at <= lines.size { lines[at - 1].price_after } else { purchase.product.price }
@@ -38,12 +41,18 @@ spec fn follows(line: Line, price: Paise, rounding: Rounding) -> Bool {
     and line.price_after == price - line.amount_off
 }
 
+fn can_share(a: Offer, b: Offer) -> Bool {
+  claim result == are_compatible(a, b)
+
+  a.name != b.name and not are_exclusive(a, b)
+}
+
 // Applies the offers in the order given. Returns none if checkout would refuse any of them.
 pub fn ring_up(sale: Sale, purchase: Purchase, order: [OfferId]) -> Receipt? {
   claim if result is some(receipt) {
     receipt.rounding == sale.rounding
       and receipt.purchase == purchase
-      and sale.allows(purchase)
+      and checkout.is_in_sale(purchase, sale)
       and receipt.lines.size == order.size
       and every i in 0..order.size { receipt.lines[i].offer == sale.offers[order[i]] }
   }

@@ -2,6 +2,7 @@
 import time { Date }
 import ./catalog { Product }
 import ./category { Category }
+import ./checkout
 import ./discount { Discount, Rounding }
 import ./money { Paise }
 
@@ -35,16 +36,22 @@ pub fn Days.has(self, date: Date) -> Bool { @first <= date <= @last }
 pub fn Days.overlaps(self, other: Days) -> Bool { @first <= other.last and other.first <= @last }
 
 pub fn Offer.covers(self, product: Product) -> Bool {
+  claim result == checkout.is_for(self, product)
+
   product.price >= @minimum
     and (@categories.is_empty() or @categories.any(each => each.covers(product.category)))
     and not @exceptions.any(each => each.covers(product.category))
 }
 
 pub fn Purchase.qualifies_for(self, offer: Offer) -> Bool {
+  claim result == checkout.qualifies(self, offer)
+
   offer.covers(@product) and offer.days.has(@date) and offer.payments.has(@payment)
 }
 
 pub fn Sale.allows(self, purchase: Purchase) -> Bool {
+  claim result == checkout.is_in_sale(purchase, self)
+
   @days.has(purchase.date) and @payments.has(purchase.payment)
 }
 
@@ -53,7 +60,11 @@ fn Offer.refuses(self, other: Offer) -> Bool {
 }
 
 // Teams write their offers independently, so it's enough that one of the two says so.
-pub fn are_exclusive(a: Offer, b: Offer) -> Bool { a.refuses(b) or b.refuses(a) }
+pub fn are_exclusive(a: Offer, b: Offer) -> Bool {
+  claim result == (checkout.excludes(a, b) or checkout.excludes(b, a))
+
+  a.refuses(b) or b.refuses(a)
+}
 
 // Returns the earliest purchase that meets the dates and payment methods of all these offers.
 pub fn Sale.earliest_purchase(self, product: Product, stack: [OfferId]) -> Purchase? {
