@@ -2,7 +2,7 @@
 // terms. None of this runs, and it mustn't call the tests in sale.stet that it's there to check.
 import ./catalog { Product }
 import ./category { Category }
-import ./sale { Offer, Purchase, Sale }
+import ./sale { Offer, OfferId, Purchase, Sale }
 
 pub spec fn is_in_any(product: Product, categories: [Category]) -> Bool {
   any category in categories { category.levels.is_prefix_of(product.category.levels) }
@@ -30,4 +30,25 @@ pub spec fn is_in_sale(purchase: Purchase, sale: Sale) -> Bool {
 // The lines `group` and `excludes`, from one side.
 pub spec fn excludes(offer: Offer, other: Offer) -> Bool {
   offer.stands_alone or any label in other.labels { offer.excludes.has(label) }
+}
+
+// Whether one purchase can have all of these offers.
+pub spec fn accepts(sale: Sale, purchase: Purchase, order: [OfferId]) -> Bool {
+  is_in_sale(purchase, sale)
+    and order.all_distinct(id => id)
+    and (every id in order {
+      id < sale.offers.size and qualifies(purchase, sale.offers[id])
+    })
+    and every a in order {
+      every b in order { a == b or not excludes(sale.offers[a], sale.offers[b]) }
+    }
+}
+
+// Whether `order` has only these offers, and none twice. It may leave some out.
+pub spec fn is_drawn_from(order: [OfferId], offers: [OfferId]) -> Bool {
+  order.all_distinct(id => id) and is_part_of(order, offers)
+}
+
+pub spec fn is_part_of(part: [OfferId], whole: [OfferId]) -> Bool {
+  every id in part { whole.has(id) }
 }

@@ -2,17 +2,33 @@
 import bitset { BitSet }
 import ./bound
 import ./catalog { Product }
+import ./checkout { accepts, is_drawn_from, is_part_of }
+import ./compatibility { all_take, can_meet, is_stack, takes }
 import ./discount { Discount }
 import ./money { Paise }
-import ./sale { Offer, OfferId, Sale, are_exclusive }
+import ./sale { Offer, OfferId, Purchase, Sale, are_exclusive }
 
 pub type Stacking {
   pub readonly sale: Sale,
   clashes: List<BitSet>,   // For each offer, those that it never shares a purchase with.
   payments: List<BitSet>,  // For each offer, the positions of the sale's methods that it takes.
 }
+  claim @clashes.size == @sale.offers.size and @payments.size == @sale.offers.size
+  claim every a, rivals in @clashes {
+    every b in 0..@sale.offers.size { rivals.has(b) == not can_meet(@sale, a, b) }
+  }
+  claim every id, methods in @payments {
+    every method: Int { methods.has(method) == takes(@sale, id, method) }
+  }
+  claim every id in 0..@sale.offers.size {
+    any method in 0..@sale.payments.size { takes(@sale, id, method) }
+  }
 
 pub fn Stacking.new(take sale: Sale) -> Stacking {
+  // The search for groups would miss some if an offer could never be paid for.
+  require every offer in sale.offers { sale.payments.any(method => offer.payments.has(method)) }
+  claim result.sale == sale
+
   clashes = sale.offers.map(offer => positions_where(sale.offers, other => clash(offer, other)))
   payments =
     sale.offers.map(offer => positions_where(sale.payments, each => offer.payments.has(each)))
@@ -20,8 +36,14 @@ pub fn Stacking.new(take sale: Sale) -> Stacking {
 }
 
 fn positions_where<T>(items: [T], is_wanted: fn(T) -> Bool) -> BitSet {
+  claim every at: Int {
+    result.has(at) == (0 <= at < items.size and is_wanted(items[at]))
+  }
+
   var positions = BitSet.new()
   for at, item in items {
+    invariant every n: Int { positions.has(n) == (0 <= n < at and is_wanted(items[n])) }
+
     if is_wanted(item) { positions.add(at) }
   }
 
@@ -29,36 +51,105 @@ fn positions_where<T>(items: [T], is_wanted: fn(T) -> Bool) -> BitSet {
 }
 
 fn clash(a: Offer, b: Offer) -> Bool {
+  claim result == not compatibility.overlap(a, b)
+
   are_exclusive(a, b)
     or not a.days.overlaps(b.days)
     or not a.payments.any(method => b.payments.has(method))
 }
 
-pub fn Stacking.can_pair(self, a: OfferId, b: OfferId) -> Bool { not @clashes[a].has(b) }
+pub fn Stacking.can_pair(self, a: OfferId, b: OfferId) -> Bool {
+  claim if b < @sale.offers.size { result == can_meet(@sale, a, b) }
+
+  not @clashes[a].has(b)
+}
 
 // Whether adding `id` to a stack can rule out a payment method that `other` takes.
 pub fn Stacking.narrows_payments(self, id: OfferId, other: OfferId) -> Bool {
+  claim result == any method in 0..@sale.payments.size {
+    takes(@sale, other, method) and not takes(@sale, id, method)
+  }
+
   not @payments[id].has_all(@payments[other])
 }
 
 // Returns the candidates that can join this stack. Date ranges that overlap in pairs all share a
 // day, but that isn't so of payment methods, which are compared with the whole stack's.
 pub fn Stacking.additions(self, stack: [OfferId], candidates: [OfferId]) -> List<OfferId> {
-  [first, ..] = stack else return candidates
-  var shared = copy @payments[first]
-  for id in stack { shared.retain_all(@payments[id]) }
+  claim is_part_of(result, candidates)
+  claim every id in candidates {
+    if is_stack(@sale, stack + [id]) and not stack.has(id) { result.has(id) }
+  }
 
-  candidates.filter(
-    candidate => @payments[candidate].has_any(shared) and stack.all(id => @can_pair(id, candidate))
-  )
+  claim if stack.size > 0 and is_stack(@sale, stack) {
+    every id in result { is_stack(@sale, stack + [id]) }
+  }
+
+  if stack.is_empty() { return candidates }
+
+  shared = @shared_payments(stack)
+  candidates.filter(candidate => @can_join(stack, shared, candidate))
+}
+
+fn Stacking.shared_payments(self, stack: [OfferId]) -> BitSet {
+  require stack.size > 0
+  claim every method: Int { result.has(method) == all_take(@sale, stack, method) }
+
+  var shared = copy @payments[stack[0]]
+  for at, id in stack {
+    invariant every method: Int {
+      shared.has(method)
+        == (takes(@sale, stack[0], method) and all_take(@sale, stack[..at], method))
+    }
+
+    shared.retain_all(@payments[id])
+  }
+
+  shared
+}
+
+fn Stacking.can_join(self, stack: [OfferId], shared: BitSet, candidate: OfferId) -> Bool {
+  proved require every method: Int { shared.has(method) == all_take(@sale, stack, method) }
+  claim if is_stack(@sale, stack + [candidate]) and not stack.has(candidate) { result }
+  claim if result and is_stack(@sale, stack) { is_stack(@sale, stack + [candidate]) }
+
+  prove every id in stack {
+    can_meet(@sale, id, candidate) == can_meet(@sale, candidate, id)
+  } by {
+    compatibility.meeting_is_mutual(@sale, id, candidate)
+  }
+
+  prove every method in 0..@sale.payments.size {
+    all_take(@sale, stack + [candidate], method)
+      == (shared.has(method) and takes(@sale, candidate, method))
+  }
+
+  @payments[candidate].has_any(shared) and stack.all(id => @can_pair(id, candidate))
 }
 
 pub fn Stacking.discount(self, id: OfferId) -> Discount { @sale.offers[id].discount }
 
 // Returns the offers that some purchase of this product qualifies for, in the files' order.
 pub fn Stacking.offers_for(self, product: Product) -> List<OfferId> {
+  claim every id in result { is_stack(@sale, [id]) }
+  claim every purchase: Purchase {
+    every order: [OfferId] {
+      if purchase.product == product and accepts(@sale, purchase, order) {
+        is_drawn_from(order, result)
+      }
+    }
+  }
+
   var ids = List<OfferId>()
   for id, offer in @sale.offers {
+    invariant every each in ids { each < id }
+    invariant every each in 0..id {
+      if @sale.offers[each].days.overlaps(@sale.days)
+          and checkout.is_for(@sale.offers[each], product) {
+        ids.has(each)
+      }
+    }
+
     if offer.days.overlaps(@sale.days) and offer.covers(product) { ids.push(id) }
   }
 
