@@ -5,12 +5,36 @@ import ./discount { Discount, Rounding }
 import ./money { Paise, Rate, full_rate }
 
 pub spec fn price_after(price: Paise, order: [Discount], rounding: Rounding) -> Paise {
+  claim result <= price
   decreases order.size
 
   if order.size == 0 {
     price
   } else {
     price_after(order[0].apply(price, rounding), order[1..], rounding)
+  }
+}
+
+// Whether no order of these discounts takes `price` below `least`.
+pub spec fn is_bound(least: Int, price: Paise, discounts: [Discount], rounding: Rounding) -> Bool {
+  opaque
+
+  every order: [Discount] {
+    if is_permutation(order, discounts) { least <= price_after(price, order, rounding) }
+  }
+}
+
+// Whether `generous` takes off at least as much as `discount`, from any price up to `top`.
+pub spec fn stands_in_for(
+  generous: Discount,
+  discount: Discount,
+  top: Paise,
+  rounding: Rounding,
+) -> Bool {
+  every price: Paise {
+    if price <= top {
+      generous.amount_off(price, rounding) >= discount.amount_off(price, rounding)
+    }
   }
 }
 
@@ -27,9 +51,7 @@ pub fn precedence(discount: Discount) -> Int {
 
 // Returns a price that no order of these discounts goes below.
 pub fn lowest_price(price: Paise, discounts: [Discount], rounding: Rounding) -> Paise {
-  claim every order: [Discount] {
-    if is_permutation(order, discounts) { result <= price_after(price, order, rounding) }
-  }
+  claim is_bound(result, price, discounts, rounding)
 
   relaxed_price(price, discounts.sorted_by(each => precedence(each)), rounding)
 }
@@ -91,12 +113,7 @@ fn relax(discount: Discount, price: Paise, scaled: Paise, rounding: Rounding) ->
 
 // Returns one discount that can stand in for a choice between two, on any price up to `price`.
 pub fn either(a: Discount, b: Discount, price: Paise, rounding: Rounding) -> Discount {
-  claim every lower: Paise {
-    if lower <= price {
-      result.amount_off(lower, rounding)
-        >= max(a.amount_off(lower, rounding), b.amount_off(lower, rounding))
-    }
-  }
+  claim stands_in_for(result, a, price, rounding) and stands_in_for(result, b, price, rounding)
 
   most = max(a.amount_off(price, rounding), b.amount_off(price, rounding))
   match (a, b) {

@@ -1,7 +1,10 @@
 // What a checkout accepts, as README.md's rule language puts it. The claims are worded in these
 // terms. None of this runs, and it mustn't call the tests in sale.stet that it's there to check.
+import ./bound
 import ./catalog { Product }
 import ./category { Category }
+import ./discount { Discount }
+import ./money { Paise }
 import ./sale { Offer, OfferId, Purchase, Sale }
 
 pub spec fn is_in_any(product: Product, categories: [Category]) -> Bool {
@@ -42,6 +45,19 @@ pub spec fn accepts(sale: Sale, purchase: Purchase, order: [OfferId]) -> Bool {
     and every a in order {
       every b in order { a == b or not excludes(sale.offers[a], sale.offers[b]) }
     }
+}
+
+pub spec fn discount_of(sale: Sale, id: OfferId) -> Discount {
+  if id < sale.offers.size { sale.offers[id].discount } else { :flat(0) }
+}
+
+pub spec fn discounts_of(sale: Sale, offers: [OfferId]) -> [Discount] {
+  offers.map(id => discount_of(sale, id))
+}
+
+// Each offer works on the price that the one before it left.
+pub spec fn price_paid(sale: Sale, price: Paise, order: [OfferId]) -> Paise {
+  bound.price_after(price, discounts_of(sale, order), sale.rounding)
 }
 
 // Whether `order` has only these offers, and none twice. It may leave some out.

@@ -1,9 +1,11 @@
 // Which offers can apply to one purchase, worked out once in a form that's quick to search.
+part proofs/stacking
+
 import bitset { BitSet }
 import ./bound
 import ./catalog { Product }
-import ./checkout { accepts, is_drawn_from, is_part_of }
-import ./compatibility { all_take, can_meet, is_stack, takes }
+import ./checkout { accepts, discount_of, discounts_of, is_drawn_from, is_part_of, price_paid }
+import ./compatibility { all_take, can_meet, is_stack, meet_in_pairs, takes }
 import ./discount { Discount }
 import ./money { Paise }
 import ./sale { Offer, OfferId, Purchase, Sale, are_exclusive }
@@ -157,8 +159,15 @@ pub fn Stacking.offers_for(self, product: Product) -> List<OfferId> {
 }
 
 pub fn Stacking.price_after(self, list_price: Paise, order: [OfferId]) -> Paise {
+  claim result == price_paid(@sale, list_price, order)
+
   var price = list_price
-  for id in order { price = @discount(id).apply(price, @sale.rounding) }
+  for at, id in order {
+    invariant price_paid(@sale, price, order[at..]) == price_paid(@sale, list_price, order)
+
+    proof first_then_rest(@sale, price, order[at..])
+    price = @discount(id).apply(price, @sale.rounding)
+  }
 
   price
 }
@@ -166,18 +175,56 @@ pub fn Stacking.price_after(self, list_price: Paise, order: [OfferId]) -> Paise 
 // Returns a price that no stack of these offers goes below. It sorts them into lanes whose offers
 // all clash, so that each lane counts only once. That's tightest if the largest come first.
 pub fn Stacking.lowest_possible(self, price: Paise, offers: [OfferId]) -> Paise {
-  var lanes = List<Lane>()
-  for id in offers {
-    if edit lanes.first_where(lane => lane.rivals.has(id)) is some(lane) {
-      lane.rivals.retain_all(@clashes[id])
-      lane.best = bound.either(lane.best, @discount(id), price, @sale.rounding)
-    } else {
-      lanes.push(Lane { rivals: @clashes[id], best: @discount(id) })
+  claim every order: [OfferId] {
+    if is_drawn_from(order, offers) and is_stack(@sale, order) {
+      result <= price_paid(@sale, price, order)
     }
   }
 
-  bound.lowest_price(price, lanes.map(lane => lane.best), @sale.rounding)
+  lanes = @sort_into_lanes(price, offers)
+  least = bound.lowest_price(price, lanes.map(lane => lane.best), @sale.rounding)
+  prove every order: [OfferId] {
+    if is_drawn_from(order, offers) and is_stack(@sale, order) {
+      least <= price_paid(@sale, price, order)
+    }
+  } by {
+    one_from_each_lane(@sale, order, lanes, least, price, price, price)
+  }
+
+  least
+}
+
+fn Stacking.sort_into_lanes(self, price: Paise, offers: [OfferId]) -> List<Lane> {
+  claim every lane in result { lane.is_sound(@sale, price) }
+  claim every id in offers { has_lane(result, id) }
+
+  var lanes = List<Lane>()
+  for at, id in offers {
+    invariant every lane in lanes { lane.is_sound(@sale, price) }
+    invariant every earlier in offers[..at] { has_lane(lanes, earlier) }
+
+    if edit lanes.first_where(lane => lane.rivals.has(id)) is some(lane) {
+      @add_to_lane(edit lane, id, price)
+    } else {
+      lanes.push(Lane { rivals: @clashes[id], best: @discount(id), members: proof_only([id]) })
+    }
+  }
+
+  lanes
+}
+
+fn Stacking.add_to_lane(self, edit lane: Lane, id: OfferId, price: Paise) {
+  proved require lane.is_sound(@sale, price) and lane.rivals.has(id)
+  claim lane.is_sound(@sale, price) and lane.members == old lane.members + [id]
+
+  prove every member in lane.members { not can_meet(@sale, id, member) } by {
+    compatibility.meeting_is_mutual(@sale, id, member)
+  }
+
+  lane.rivals.retain_all(@clashes[id])
+  lane.best = bound.either(lane.best, @discount(id), price, @sale.rounding)
+  lane.members = proof_only(lane.members + [id])
 }
 
 // `rivals` clash with every offer in the lane, and `best` is as generous as any offer in it.
-data Lane { rivals: BitSet, best: Discount }
+data Lane { rivals: BitSet, best: Discount, members: ProofOnly<List<OfferId>> }

@@ -107,3 +107,23 @@ proof fn rounds_down(scaled: Int, kept: Int, whole: Int, price: Int, so_far: Int
   require scaled >= 0, kept >= 0, whole >= 1, scaled * whole <= price * so_far
   claim (scaled * kept / 10_000) * (whole * 10_000) <= price * (so_far * kept)
 }
+
+pub proof fn holds_after_one(
+  least: Int,
+  price: Paise,
+  discounts: [Discount],
+  at: Int,
+  rounding: Rounding,
+) {
+  require 0 <= at < discounts.size <= 1 << 48, is_bound(least, price, discounts, rounding)
+  claim is_bound(least, discounts[at].apply(price, rounding), discounts.without(at), rounding)
+
+  next = discounts[at].apply(price, rounding)
+  prove every rest: [Discount] {
+    if is_permutation(rest, discounts.without(at)) { least <= price_after(next, rest, rounding) }
+  } by {
+    permutation_size(rest, discounts.without(at))
+    prove is_permutation([discounts[at]] + rest, discounts)
+    prove least <= price_after(price, [discounts[at]] + rest, rounding)
+  }
+}
