@@ -165,7 +165,7 @@ pub fn Stacking.price_after(self, list_price: Paise, order: [OfferId]) -> Paise 
   for at, id in order {
     invariant price_paid(@sale, price, order[at..]) == price_paid(@sale, list_price, order)
 
-    proof first_then_rest(@sale, price, order[at..])
+    proof checkout.first_then_rest(@sale, price, order[at..])
     price = @discount(id).apply(price, @sale.rounding)
   }
 

@@ -15,14 +15,6 @@ spec fn has_lane(lanes: [Lane], id: OfferId) -> Bool {
   any lane in lanes { lane.members.has(id) }
 }
 
-proof fn first_then_rest(sale: Sale, price: Paise, order: [OfferId]) {
-  require order.size > 0
-  claim price_paid(sale, price, order)
-    == price_paid(sale, discount_of(sale, order[0]).apply(price, sale.rounding), order[1..])
-
-  prove discounts_of(sale, order)[1..] == discounts_of(sale, order[1..])
-}
-
 // A stack has at most one offer from each lane. As each offer lowers `price`, its lane's best is
 // used up on `shadow`, which stays at or below it.
 proof fn one_from_each_lane(
@@ -62,5 +54,5 @@ proof fn one_from_each_lane(
   }
 
   one_from_each_lane(sale, order[1..], lanes.without(at), least, next_shadow, next, top)
-  first_then_rest(sale, price, order)
+  checkout.first_then_rest(sale, price, order)
 }
