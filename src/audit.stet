@@ -1,6 +1,7 @@
 // All that `check` finds out about a sale.
 import parallel
 import ./catalog { Product }
+import ./checkout { is_safe }
 import ./floors { Limits, Outcome, Verdict }
 import ./money { Paise }
 import ./ordering { Order }
@@ -18,6 +19,11 @@ pub type Audit {
   pub readonly pairs: List<Pair>,
   pub readonly warnings: List<Text>,
 }
+  // If a product is called safe, no purchase of it costs less than its floor.
+  claim @outcomes.size == @products.size
+  claim every index, outcome in @outcomes {
+    if outcome.verdict() is :safe { is_safe(@sale, @products[index]) }
+  }
 
 // A dangerous stack, and the products whose floors it breaks.
 pub data Danger { products: List<Size>, deepest: Breach }
@@ -26,7 +32,7 @@ pub data Breach { product: Size, order: Order, shortfall: Paise }
 
 pub fn run(stacking: Stacking, take products: List<Product>, limits: Limits) -> Audit {
   // No product is left out of the verdict on the sale.
-  claim result.products == old products and result.outcomes.size == result.products.size
+  claim result.products == old products and result.sale == stacking.sale
   claim every index, product in result.products {
     result.outcomes[index] == floors.check(stacking, product, limits)
   }
@@ -73,6 +79,10 @@ pub fn Audit.count(self, verdict: Verdict) -> Size {
 
 // The verdict on the whole sale.
 pub fn Audit.verdict(self) -> Verdict {
+  claim if result is :safe {
+    every product in @products { is_safe(@sale, product) }
+  }
+
   claim (result is :safe) == @outcomes.all(each => each.stop is none and each.breaches.is_empty())
   claim (result is :breaks_floor) == @outcomes.any(each => not each.breaches.is_empty())
 

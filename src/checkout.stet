@@ -60,6 +60,19 @@ pub spec fn price_paid(sale: Sale, price: Paise, order: [OfferId]) -> Paise {
   bound.price_after(price, discounts_of(sale, order), sale.rounding)
 }
 
+// No purchase of the product costs less than its floor, whatever the offers and their order.
+pub spec fn is_safe(sale: Sale, product: Product) -> Bool {
+  opaque
+
+  every purchase: Purchase {
+    every order: [OfferId] {
+      if purchase.product == product and accepts(sale, purchase, order) {
+        price_paid(sale, product.price, order) >= product.floor
+      }
+    }
+  }
+}
+
 // Whether `order` has only these offers, and none twice. It may leave some out.
 pub spec fn is_drawn_from(order: [OfferId], offers: [OfferId]) -> Bool {
   order.all_distinct(id => id) and is_part_of(order, offers)
@@ -67,6 +80,17 @@ pub spec fn is_drawn_from(order: [OfferId], offers: [OfferId]) -> Bool {
 
 pub spec fn is_part_of(part: [OfferId], whole: [OfferId]) -> Bool {
   every id in part { whole.has(id) }
+}
+
+// No purchase of the product can have an offer that isn't one of these.
+pub spec fn has_every_offer_for(offers: [OfferId], sale: Sale, product: Product) -> Bool {
+  every purchase: Purchase {
+    every order: [OfferId] {
+      if purchase.product == product and accepts(sale, purchase, order) {
+        is_drawn_from(order, offers)
+      }
+    }
+  }
 }
 
 pub proof fn first_then_rest(sale: Sale, price: Paise, order: [OfferId]) {

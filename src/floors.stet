@@ -2,10 +2,14 @@
 //
 // A stack is dangerous if some order of it breaks the floor, and no smaller part of it does. Every
 // purchase that breaks the floor then has a dangerous stack among its offers.
+part proofs/floors
+
 import ./budget { Budget, OutOfSteps, Steps }
 import ./catalog { Product }
-import ./ordering { Order }
-import ./sale { OfferId }
+import ./checkout { is_drawn_from, is_part_of, is_safe, price_paid }
+import ./compatibility { is_stack }
+import ./ordering { Order, keeps_to }
+import ./sale { OfferId, Purchase, Sale }
 import ./stacking { Stacking }
 
 pub type StackLimit = Int where it >= 1
@@ -26,6 +30,9 @@ pub fn Outcome.verdict(self) -> Verdict {
 }
 
 pub fn check(stacking: Stacking, product: Product, limits: Limits) -> Outcome {
+  // If a product is called safe, no purchase of it costs less than its floor.
+  claim if result.verdict() is :safe { is_safe(stacking.sale, product) }
+
   // An unfinished search is always flagged, and never certifies the product.
   claim if result.stop is none {
     Search.run returned _ and Budget.spend never failed OutOfSteps
@@ -55,30 +62,60 @@ type Search {
   max_stacks: StackLimit,
   breaches: Map<List<OfferId>, Order> = Map(),  // By their sorted offers.
 }
+  claim every method {
+    identical(@stacking, old @stacking)
+      and @product == old @product
+      and @breaches.size >= old @breaches.size
+  }
 
 fn Search.run(edit self) {
+  claim if succeeds and @breaches.is_empty() { is_safe(@stacking.sale, @product) }
+
   if @product.price < @product.floor { return @record(Order { offers: [], price: @product.price }) }
 
   // With the largest discounts first, the bound falls quickly and short stacks are found early.
-  candidates =
-    @stacking.offers_for(@product).sorted_by(id => @stacking.price_after(@product.price, [id]))
+  eligible = @stacking.offers_for(@product)
+  spec all_offers = eligible
+  candidates = eligible.sorted_by(id => @stacking.price_after(@product.price, [id]))
+  proof no_offers_keep_to(@stacking.sale, @product)
   @extend([], candidates)
+  proof if @breaches.is_empty() {
+    clear_is_safe(@stacking.sale, @product, all_offers, candidates)
+  }
 }
 
 // Visits the stacks that add some of `candidates` to `chosen`, which keeps to the floor by itself.
 fn Search.extend(edit self, chosen: [OfferId], candidates: [OfferId]) {
+  spec sale = old @stacking.sale
+  spec product = old @product
+  proved require keeps_to(product.floor, sale, product.price, chosen)
   claim if succeeds { Budget.spend never failed OutOfSteps }
+  claim if succeeds and @breaches.is_empty() { is_clear(sale, product, chosen, candidates) }
 
+  proof clear_with_no_candidates(sale, product, chosen)
   for at, id in candidates {
+    invariant identical(@stacking, old @stacking) and @product == product
+    invariant @breaches.size >= old @breaches.size
+    invariant if @breaches.is_empty() and is_clear(sale, product, chosen, candidates[at..]) {
+      is_clear(sale, product, chosen, candidates)
+    }
+
     in_reach = chosen + candidates[at..]
     @budget.spend(in_reach.size)
-    if @stacking.lowest_possible(@product.price, in_reach) >= @product.floor { return }
+    if @stacking.lowest_possible(@product.price, in_reach) >= @product.floor {
+      prove is_clear(sale, product, chosen, candidates[at..])
+      return
+    }
 
     stack = chosen + [id]
     if @find_breach(stack) is some(breach) {
       @record_essentials(breach)
     } else {
-      @extend(stack, @stacking.additions(stack, candidates[at + 1..]))
+      additions = @stacking.additions(stack, candidates[at + 1..])
+      @extend(stack, additions)
+      proof if @breaches.is_empty() {
+        with_or_without(sale, product, chosen, candidates, at, additions)
+      }
     }
   }
 }
@@ -89,6 +126,8 @@ fn Search.find_breach(edit self, stack: [OfferId]) -> Order? {
 
 // Records a breach without the offers that it doesn't need.
 fn Search.record_essentials(edit self, breach: Order) {
+  claim if succeeds { not @breaches.is_empty() }
+
   var smallest = breach
   for spare in reverse breach.offers {
     without = @find_breach(smallest.offers.filter(id => id != spare)) catch e {
@@ -104,6 +143,8 @@ fn Search.record_essentials(edit self, breach: Order) {
 }
 
 fn Search.record(edit self, breach: Order) {
+  claim if succeeds { not @breaches.is_empty() }
+
   stack = breach.offers.sorted()
   if @breaches.has(stack) { return }
   if @breaches.size == @max_stacks { fail TooManyStacks {} }

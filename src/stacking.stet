@@ -4,11 +4,11 @@ part proofs/stacking
 import bitset { BitSet }
 import ./bound
 import ./catalog { Product }
-import ./checkout { accepts, discount_of, discounts_of, is_drawn_from, is_part_of, price_paid }
+import ./checkout { discount_of, discounts_of, is_drawn_from, is_part_of, price_paid }
 import ./compatibility { all_take, can_meet, is_stack, meet_in_pairs, takes }
 import ./discount { Discount }
 import ./money { Paise }
-import ./sale { Offer, OfferId, Purchase, Sale, are_exclusive }
+import ./sale { Offer, OfferId, Sale, are_exclusive }
 
 pub type Stacking {
   pub readonly sale: Sale,
@@ -134,13 +134,7 @@ pub fn Stacking.discount(self, id: OfferId) -> Discount { @sale.offers[id].disco
 // Returns the offers that some purchase of this product qualifies for, in the files' order.
 pub fn Stacking.offers_for(self, product: Product) -> List<OfferId> {
   claim every id in result { is_stack(@sale, [id]) }
-  claim every purchase: Purchase {
-    every order: [OfferId] {
-      if purchase.product == product and accepts(@sale, purchase, order) {
-        is_drawn_from(order, result)
-      }
-    }
-  }
+  claim checkout.has_every_offer_for(result, @sale, product)
 
   var ids = List<OfferId>()
   for id, offer in @sale.offers {

@@ -1,0 +1,91 @@
+// Why a search that finishes with no breach has covered every purchase.
+part of floors
+
+// No stack that adds some of `candidates` to `chosen` breaks the floor, in any order.
+spec fn is_clear(sale: Sale, product: Product, chosen: [OfferId], candidates: [OfferId]) -> Bool {
+  opaque
+
+  every order: [OfferId] {
+    if is_stack(sale, order) and is_between(order, chosen, candidates) {
+      price_paid(sale, product.price, order) >= product.floor
+    }
+  }
+}
+
+spec fn is_between(order: [OfferId], chosen: [OfferId], candidates: [OfferId]) -> Bool {
+  is_part_of(chosen, order) and is_drawn_from(order, chosen + candidates)
+}
+
+proof fn no_offers_keep_to(sale: Sale, product: Product) {
+  require product.price >= product.floor
+  claim keeps_to(product.floor, sale, product.price, [])
+
+  prove every order: [OfferId] {
+    if order.size > 0 { order.has(order[0]) and not is_drawn_from(order, []) }
+  }
+}
+
+proof fn clear_with_no_candidates(sale: Sale, product: Product, chosen: [OfferId]) {
+  require keeps_to(product.floor, sale, product.price, chosen)
+  claim is_clear(sale, product, chosen, [])
+}
+
+// A stack either has the candidate at `at`, and then its others are among `additions`, or it's left
+// to the later candidates.
+proof fn with_or_without(
+  sale: Sale,
+  product: Product,
+  chosen: [OfferId],
+  candidates: [OfferId],
+  at: Int,
+  additions: [OfferId],
+) {
+  require 0 <= at < candidates.size
+
+  stack = chosen + [candidates[at]]
+  later = candidates[at + 1..]
+
+  require is_clear(sale, product, stack, additions)
+  require every id in later {
+    if is_stack(sale, stack + [id]) and not stack.has(id) { additions.has(id) }
+  }
+
+  claim if is_clear(sale, product, chosen, later) {
+    is_clear(sale, product, chosen, candidates[at..])
+  }
+
+  prove every order: [OfferId] {
+    if is_stack(sale, order) and is_between(order, chosen, candidates[at..]) {
+      is_between(order, stack, additions) or is_between(order, chosen, later)
+    }
+  } by {
+    if order.has(candidates[at]) {
+      prove every id in order { stack.has(id) or additions.has(id) } by {
+        compatibility.part_is_a_stack(sale, stack + [id], order)
+        prove stack.has(id) or later.has(id)
+      }
+
+      prove is_between(order, stack, additions)
+    } else {
+      prove is_between(order, chosen, later)
+    }
+  }
+}
+
+proof fn clear_is_safe(sale: Sale, product: Product, eligible: [OfferId], candidates: [OfferId]) {
+  require checkout.has_every_offer_for(eligible, sale, product),
+    is_permutation(candidates, eligible)
+  require is_clear(sale, product, [], candidates)
+  claim is_safe(sale, product)
+
+  permutation_has_same_items(candidates, eligible)
+  prove every purchase: Purchase {
+    every order: [OfferId] {
+      if purchase.product == product and checkout.accepts(sale, purchase, order) {
+        is_stack(sale, order) and is_between(order, [], candidates)
+      }
+    }
+  } by {
+    compatibility.accepted_is_a_stack(sale, purchase, order)
+  }
+}
