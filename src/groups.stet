@@ -2,10 +2,11 @@
 // that each leaves. A group is one that no other offer can join, so every stack is part of one.
 import ./budget { Budget, OutOfSteps, Steps }
 import ./catalog { Product }
+import ./checkout { price_paid }
 import ./floors { Verdict }
 import ./money { Paise }
-import ./ordering { Order }
-import ./sale { OfferId }
+import ./ordering { Order, keeps_to }
+import ./sale { OfferId, Sale }
 import ./stacking { Stacking }
 
 // The group's lowest price is somewhere from `lowest_possible` to `cheapest.price`.
@@ -15,6 +16,15 @@ pub type Survey {
   pub readonly product: Product,
   pub readonly groups: List<Group>,  // With the cheapest first.
   pub readonly has_every_group: Bool,
+  pub readonly sale: ProofOnly<Sale>,
+}
+  claim every group in @groups { group.is_measured(@sale, @product.price) }
+
+// No order of the group's offers, or of some of them, goes below `lowest_possible`, and
+// `cheapest` really costs what it says.
+spec fn Group.is_measured(self, sale: Sale, list_price: Paise) -> Bool {
+  keeps_to(@lowest_possible, sale, list_price, @cheapest.offers)
+    and @cheapest.price == price_paid(sale, list_price, @cheapest.offers)
 }
 
 pub fn Group.is_exact(self) -> Bool { @lowest_possible == @cheapest.price }
@@ -33,10 +43,16 @@ pub fn Survey.verdict(self) -> Verdict {
 // Listing the groups may take `steps`, and their orders then share as many again.
 pub fn survey(stacking: Stacking, product: Product, steps: Steps) -> Survey {
   claim if result.has_every_group { list_groups returned (_, true) }
+  claim result.sale == stacking.sale and result.product == product
 
   (stacks, has_every_group) = list_groups(stacking, product, steps)
   groups = stacks.map(stack => measure(stacking, product.price, stack, steps / stacks.size))
-  Survey { product, groups: groups.sorted_by(group => group.cheapest.price), has_every_group }
+  Survey {
+    product,
+    groups: groups.sorted_by(group => group.cheapest.price),
+    has_every_group,
+    sale: proof_only(stacking.sale),
+  }
 }
 
 // Returns the groups that were found, and whether that's all of them.
@@ -52,12 +68,17 @@ fn list_groups(stacking: Stacking, product: Product, steps: Steps) -> (List<List
 }
 
 fn measure(stacking: Stacking, price: Paise, stack: [OfferId], steps: Steps) -> Group {
+  claim result.is_measured(stacking.sale, price) and is_permutation(result.cheapest.offers, stack)
+
   // If the search is cut short, only the bound that needs no search is given.
   claim result.lowest_possible == ordering.lowest_possible(stacking, price, stack)
     or Budget.spend never failed OutOfSteps
 
   var cheapest = ordering.likely_cheapest(stacking, price, stack), allowance = Budget(steps)
   loop {
+    invariant cheapest.is_of(stacking.sale, price, stack)
+
+    proof ordering.reordering_keeps_bounds(stacking.sale, price, stack, cheapest.offers)
     cheaper = ordering.find_below(
       stacking,
       price,

@@ -187,3 +187,20 @@ proof fn covers_one_part(least: Int, sale: Sale, price: Paise, stack: [OfferId],
   covers_one_part(least, sale, next, stack.without(at), order[1..])
   checkout.first_then_rest(sale, price, order)
 }
+
+pub proof fn reordering_keeps_bounds(
+  sale: Sale,
+  price: Paise,
+  stack: [OfferId],
+  reordered: [OfferId],
+) {
+  require is_permutation(reordered, stack)
+  claim every least: Paise {
+    if keeps_to(least, sale, price, stack) { keeps_to(least, sale, price, reordered) }
+  }
+
+  permutation_has_same_items(reordered, stack)
+  prove every order: [OfferId] {
+    if is_drawn_from(order, reordered) { is_drawn_from(order, stack) }
+  }
+}
