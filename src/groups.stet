@@ -1,12 +1,15 @@
 // Finds the largest groups of offers that can apply to one product together, and bounds the price
 // that each leaves. A group is one that no other offer can join, so every stack is part of one.
+part proofs/groups
+
 import ./budget { Budget, OutOfSteps, Steps }
 import ./catalog { Product }
-import ./checkout { price_paid }
+import ./checkout { accepts, is_part_of, is_safe, price_paid }
+import ./compatibility { all_take, can_meet, is_stack, takes }
 import ./floors { Verdict }
 import ./money { Paise }
 import ./ordering { Order, keeps_to }
-import ./sale { OfferId, Sale }
+import ./sale { OfferId, Purchase, Sale }
 import ./stacking { Stacking }
 
 // The group's lowest price is somewhere from `lowest_possible` to `cheapest.price`.
@@ -19,6 +22,26 @@ pub type Survey {
   pub readonly sale: ProofOnly<Sale>,
 }
   claim every group in @groups { group.is_measured(@sale, @product.price) }
+  claim if @has_every_group {
+    cover_every_purchase(@groups.map(group => group.cheapest.offers), @sale, @product)
+  }
+
+// Whatever offers a purchase of the product has, one of these groups has them all.
+spec fn cover_every_purchase(groups: [List<OfferId>], sale: Sale, product: Product) -> Bool {
+  opaque
+
+  every purchase: Purchase {
+    every order: [OfferId] {
+      if purchase.product == product and accepts(sale, purchase, order) {
+        is_in_a_group(order, groups)
+      }
+    }
+  }
+}
+
+spec fn is_in_a_group(offers: [OfferId], groups: [List<OfferId>]) -> Bool {
+  any group in groups { is_part_of(offers, group) }
+}
 
 // No order of the group's offers, or of some of them, goes below `lowest_possible`, and
 // `cheapest` really costs what it says.
@@ -30,6 +53,11 @@ spec fn Group.is_measured(self, sale: Sale, list_price: Paise) -> Bool {
 pub fn Group.is_exact(self) -> Bool { @lowest_possible == @cheapest.price }
 
 pub fn Survey.verdict(self) -> Verdict {
+  // If a product is called safe, no purchase of it costs less than its floor.
+  claim if result is :safe { is_safe(@sale, @product) } by {
+    bounded_groups_are_safe(@groups, @sale, @product)
+  }
+
   claim if result is :safe {
     @has_every_group and every group in @groups { group.lowest_possible >= @product.floor }
   }
@@ -47,23 +75,25 @@ pub fn survey(stacking: Stacking, product: Product, steps: Steps) -> Survey {
 
   (stacks, has_every_group) = list_groups(stacking, product, steps)
   groups = stacks.map(stack => measure(stacking, product.price, stack, steps / stacks.size))
-  Survey {
-    product,
-    groups: groups.sorted_by(group => group.cheapest.price),
-    has_every_group,
-    sale: proof_only(stacking.sale),
+  spec unsorted = groups
+  sorted = groups.sorted_by(group => group.cheapest.price)
+  proof if has_every_group {
+    sorting_keeps_cover(stacks, unsorted, sorted, stacking.sale, product)
   }
+
+  Survey { product, groups: sorted, has_every_group, sale: proof_only(stacking.sale) }
 }
 
 // Returns the groups that were found, and whether that's all of them.
 fn list_groups(stacking: Stacking, product: Product, steps: Steps) -> (List<List<OfferId>>, Bool) {
   claim if result.1 { Budget.spend never failed OutOfSteps }
+  claim if result.1 { cover_every_purchase(result.0, stacking.sale, product) }
 
-  var search = Search { stacking, budget: Budget(steps) }
-  search.visit([], stacking.offers_for(product), []) catch OutOfSteps(_) {
-    return (search.found, false)
-  }
+  eligible = stacking.offers_for(product)
+  var search = Search { stacking, budget: Budget(steps), eligible: proof_only(eligible) }
+  search.visit([], eligible, []) catch OutOfSteps(_) { return (search.found, false) }
 
+  proof covered_from_nothing(stacking.sale, product, eligible, search.found)
   (search.found, true)
 }
 
@@ -93,30 +123,74 @@ fn measure(stacking: Stacking, price: Paise, stack: [OfferId], steps: Steps) -> 
   }
 }
 
-type Search { stacking: read Stacking, budget: Budget, found: List<List<OfferId>> = [] }
+type Search {
+  stacking: read Stacking,
+  budget: Budget,
+  found: List<List<OfferId>> = [],
+  eligible: ProofOnly<List<OfferId>>,  // All of the product's offers.
+}
 
 // This is the Bron–Kerbosch search for maximal cliques. Both `candidates` and `passed` can join
 // `chosen`, but the groups that have one of `passed` in them have already been found.
 fn Search.visit(edit self, chosen: [OfferId], candidates: [OfferId], passed: [OfferId]) {
+  spec sale = old @stacking.sale
+  spec eligible = old @eligible
+  proved require are_the_joiners(sale, eligible, chosen, candidates + passed)
+  proved require are_done(sale, eligible, @found, chosen, passed)
   claim if succeeds { Budget.spend never failed OutOfSteps }
+  claim identical(@stacking, old @stacking) and @eligible == eligible
+  claim if succeeds {
+    (old @found).is_prefix_of(@found) and is_covered(sale, eligible, @found, chosen)
+  }
 
   joiners = candidates + passed
   @budget.spend(chosen.size + joiners.size * candidates.size)
   pivot = joiners.min_by(joiner => candidates.count(id => @may_keep_out(id, joiner))) else {
     @found.push(chosen)
+    proof none_can_join(sale, eligible, @found, chosen)
     return
   }
 
   // Every group from here on has the pivot in it, or else an offer that keeps the pivot out.
   var waiting = copy candidates, done = copy passed
-  for id in candidates.filter(id => @may_keep_out(id, pivot)) {
+  branches = candidates.filter(id => @may_keep_out(id, pivot))
+  prove is_stack(sale, chosen + [pivot]) and pivot < sale.offers.size
+  prove every id in candidates { branches.has(id) or leaves_room(sale, id, pivot) }
+  for at, id in branches {
+    invariant identical(@stacking, old @stacking) and @eligible == eligible
+    invariant (old @found).is_prefix_of(@found) and are_done(sale, eligible, @found, chosen, done)
+    invariant done == passed + branches[..at]
+    invariant is_part_of(waiting + done, joiners) and is_part_of(joiners, waiting + done)
+
     waiting.retain(other => other != id)
     stack = chosen + [id]
-    @visit(stack, @stacking.additions(stack, waiting), @stacking.additions(stack, done))
+    next_candidates = @stacking.additions(stack, waiting)
+    next_passed = @stacking.additions(stack, done)
+    spec found_before = @found
+    prove every other in joiners { other == id or waiting.has(other) or done.has(other) }
+    prove every other in joiners {
+      if is_stack(sale, stack + [other]) and not stack.has(other) {
+        next_candidates.has(other) or next_passed.has(other)
+      }
+    } by {
+      prove stack.has(id)
+      cases waiting.has(other)
+    }
+
+    proof joiners_narrow(sale, eligible, chosen, joiners, id, next_candidates + next_passed)
+    proof done_stays_done(sale, eligible, @found, chosen, done, id, next_passed)
+    @visit(stack, next_candidates, next_passed)
+    proof one_more_is_done(sale, eligible, found_before, @found, chosen, done, id)
     done.push(id)
   }
+
+  proof pivot_covers_the_rest(sale, eligible, @found, chosen, joiners, done, pivot)
 }
 
 fn Search.may_keep_out(self, id: OfferId, pivot: OfferId) -> Bool {
+  claim if pivot < @stacking.sale.offers.size {
+    result == not leaves_room(@stacking.sale, id, pivot)
+  }
+
   id == pivot or not @stacking.can_pair(id, pivot) or @stacking.narrows_payments(id, pivot)
 }

@@ -1,0 +1,278 @@
+// Why every stack is part of some group that the search finds.
+part of groups
+
+// Unlike a list in code, this has no limit on its size, so there's always room for a pivot.
+spec data Offers { ids: List<OfferId> }
+
+// Each stack of eligible offers that has all of `chosen` is part of a group that's been found.
+spec fn is_covered(
+  sale: Sale,
+  eligible: [OfferId],
+  found: [List<OfferId>],
+  chosen: [OfferId],
+) -> Bool {
+  opaque
+
+  every stack: Offers {
+    if extends(sale, eligible, stack.ids, chosen) { is_in_a_group(stack.ids, found) }
+  }
+}
+
+spec fn extends(sale: Sale, eligible: [OfferId], stack: [OfferId], chosen: [OfferId]) -> Bool {
+  is_stack(sale, stack) and is_part_of(chosen, stack) and is_part_of(stack, eligible)
+}
+
+spec fn are_done(
+  sale: Sale,
+  eligible: [OfferId],
+  found: [List<OfferId>],
+  chosen: [OfferId],
+  done: [OfferId],
+) -> Bool {
+  every id in done { is_covered(sale, eligible, found, chosen + [id]) }
+}
+
+// Each of these can join `chosen`, and no other eligible offer can.
+spec fn are_the_joiners(
+  sale: Sale,
+  eligible: [OfferId],
+  chosen: [OfferId],
+  joiners: [OfferId],
+) -> Bool {
+  (every id in joiners { eligible.has(id) and is_stack(sale, chosen + [id]) })
+    and every id in eligible {
+      if is_stack(sale, chosen + [id]) { chosen.has(id) or joiners.has(id) }
+    }
+}
+
+proof fn only_joiners_extend(
+  sale: Sale,
+  eligible: [OfferId],
+  chosen: [OfferId],
+  joiners: [OfferId],
+  stack: [OfferId],
+) {
+  require are_the_joiners(sale, eligible, chosen, joiners), extends(sale, eligible, stack, chosen)
+  claim every id in stack { chosen.has(id) or joiners.has(id) } by {
+    compatibility.part_is_a_stack(sale, chosen + [id], stack)
+  }
+}
+
+proof fn none_can_join(sale: Sale, eligible: [OfferId], found: [List<OfferId>], chosen: [OfferId]) {
+  require are_the_joiners(sale, eligible, chosen, []),
+    found.size > 0,
+    found[found.size - 1] == chosen
+  claim is_covered(sale, eligible, found, chosen)
+
+  prove every stack: Offers {
+    if extends(sale, eligible, stack.ids, chosen) { is_in_a_group(stack.ids, found) }
+  } by {
+    only_joiners_extend(sale, eligible, chosen, [], stack.ids)
+    prove is_part_of(stack.ids, found[found.size - 1])
+  }
+}
+
+proof fn joiners_narrow(
+  sale: Sale,
+  eligible: [OfferId],
+  chosen: [OfferId],
+  joiners: [OfferId],
+  id: OfferId,
+  next: [OfferId],
+) {
+  stack = chosen + [id]
+
+  require are_the_joiners(sale, eligible, chosen, joiners)
+  require every other in next { joiners.has(other) and is_stack(sale, stack + [other]) }
+  require every other in joiners {
+    if is_stack(sale, stack + [other]) { stack.has(other) or next.has(other) }
+  }
+
+  claim are_the_joiners(sale, eligible, stack, next)
+
+  prove every other in eligible {
+    if is_stack(sale, stack + [other]) { is_stack(sale, chosen + [other]) }
+  } by {
+    compatibility.part_is_a_stack(sale, chosen + [other], stack + [other])
+  }
+}
+
+proof fn done_stays_done(
+  sale: Sale,
+  eligible: [OfferId],
+  found: [List<OfferId>],
+  chosen: [OfferId],
+  done: [OfferId],
+  id: OfferId,
+  next: [OfferId],
+) {
+  require are_done(sale, eligible, found, chosen, done), is_part_of(next, done)
+  claim are_done(sale, eligible, found, chosen + [id], next)
+
+  prove every other in next { is_covered(sale, eligible, found, chosen + [id] + [other]) } by {
+    stays_covered(sale, eligible, found, found, chosen + [other], chosen + [id] + [other])
+  }
+}
+
+proof fn one_more_is_done(
+  sale: Sale,
+  eligible: [OfferId],
+  found: [List<OfferId>],
+  more_found: [List<OfferId>],
+  chosen: [OfferId],
+  done: [OfferId],
+  id: OfferId,
+) {
+  require are_done(sale, eligible, found, chosen, done), found.is_prefix_of(more_found)
+  require is_covered(sale, eligible, more_found, chosen + [id])
+  claim are_done(sale, eligible, more_found, chosen, done + [id])
+
+  prove every other in done { is_covered(sale, eligible, more_found, chosen + [other]) } by {
+    stays_covered(sale, eligible, found, more_found, chosen + [other], chosen + [other])
+  }
+}
+
+proof fn stays_covered(
+  sale: Sale,
+  eligible: [OfferId],
+  found: [List<OfferId>],
+  more_found: [List<OfferId>],
+  chosen: [OfferId],
+  more_chosen: [OfferId],
+) {
+  require is_covered(sale, eligible, found, chosen)
+  require found.is_prefix_of(more_found), is_part_of(chosen, more_chosen)
+  claim is_covered(sale, eligible, more_found, more_chosen)
+
+  prove every stack: Offers {
+    if extends(sale, eligible, stack.ids, more_chosen) { is_in_a_group(stack.ids, more_found) }
+  } by {
+    prove extends(sale, eligible, stack.ids, chosen)
+    prove is_in_a_group(stack.ids, found)
+  }
+}
+
+// A stack that has none of the offers that are done has room for the pivot, which is one of them.
+proof fn pivot_covers_the_rest(
+  sale: Sale,
+  eligible: [OfferId],
+  found: [List<OfferId>],
+  chosen: [OfferId],
+  joiners: [OfferId],
+  done: [OfferId],
+  pivot: OfferId,
+) {
+  require are_the_joiners(sale, eligible, chosen, joiners), joiners.has(pivot)
+  require are_done(sale, eligible, found, chosen, done)
+  require every id in joiners { done.has(id) or leaves_room(sale, id, pivot) }
+  claim is_covered(sale, eligible, found, chosen)
+
+  prove every stack: Offers {
+    if extends(sale, eligible, stack.ids, chosen) { is_in_a_group(stack.ids, found) }
+  } by {
+    if stack.ids.first_where(id => done.has(id)) is some(id) {
+      prove is_covered(sale, eligible, found, chosen + [id])
+      prove extends(sale, eligible, stack.ids, chosen + [id])
+    } else {
+      only_joiners_extend(sale, eligible, chosen, joiners, stack.ids)
+      pivot_can_join(sale, chosen, stack.ids, pivot)
+      larger = Offers { ids: stack.ids + [pivot] }
+      prove is_covered(sale, eligible, found, chosen + [pivot])
+      prove extends(sale, eligible, larger.ids, chosen + [pivot])
+      prove is_in_a_group(larger.ids, found)
+    }
+  }
+}
+
+// `id` meets the pivot, and takes every payment method that the pivot does.
+spec fn leaves_room(sale: Sale, id: OfferId, pivot: OfferId) -> Bool {
+  id != pivot and can_meet(sale, id, pivot) and every method in 0..sale.payments.size {
+    if takes(sale, pivot, method) { takes(sale, id, method) }
+  }
+}
+
+proof fn pivot_can_join(sale: Sale, chosen: [OfferId], stack: [OfferId], pivot: OfferId) {
+  require is_stack(sale, stack), is_stack(sale, chosen + [pivot])
+  require every id in stack { chosen.has(id) or leaves_room(sale, id, pivot) }
+  claim is_stack(sale, stack + [pivot])
+
+  prove every id in stack {
+    id == pivot or (can_meet(sale, id, pivot) and can_meet(sale, pivot, id))
+  } by {
+    compatibility.meeting_is_mutual(sale, id, pivot)
+  }
+
+  prove every method in 0..sale.payments.size {
+    if all_take(sale, chosen + [pivot], method) { all_take(sale, stack + [pivot], method) }
+  }
+}
+
+proof fn covered_from_nothing(
+  sale: Sale,
+  product: Product,
+  eligible: [OfferId],
+  found: [List<OfferId>],
+) {
+  require checkout.has_every_offer_for(eligible, sale, product),
+    is_covered(sale, eligible, found, [])
+  claim cover_every_purchase(found, sale, product)
+
+  prove every purchase: Purchase {
+    every order: [OfferId] {
+      if purchase.product == product and accepts(sale, purchase, order) {
+        is_in_a_group(order, found)
+      }
+    }
+  } by {
+    compatibility.accepted_is_a_stack(sale, purchase, order)
+    stack = Offers { ids: order }
+    prove extends(sale, eligible, stack.ids, [])
+  }
+}
+
+// Neither the order of the groups nor that of each one's offers matters.
+proof fn sorting_keeps_cover(
+  stacks: [List<OfferId>],
+  groups: [Group],
+  sorted: [Group],
+  sale: Sale,
+  product: Product,
+) {
+  require cover_every_purchase(stacks, sale, product), is_permutation(sorted, groups)
+  require groups.size == stacks.size
+  require every at, group in groups { is_permutation(group.cheapest.offers, stacks[at]) }
+  claim cover_every_purchase(sorted.map(group => group.cheapest.offers), sale, product)
+
+  reordered = sorted.map(group => group.cheapest.offers)
+  permutation_has_same_items(sorted, groups)
+  prove every order: [OfferId] {
+    if is_in_a_group(order, stacks) { is_in_a_group(order, reordered) }
+  } by {
+    at = stacks.find_where(stack => is_part_of(order, stack)) else 0
+    permutation_has_same_items(groups[at].cheapest.offers, stacks[at])
+    moved_to = sorted.find(groups[at]) else 0
+    prove is_part_of(order, reordered[moved_to])
+  }
+}
+
+proof fn bounded_groups_are_safe(groups: [Group], sale: Sale, product: Product) {
+  require cover_every_purchase(groups.map(group => group.cheapest.offers), sale, product)
+  require every group in groups {
+    group.is_measured(sale, product.price) and group.lowest_possible >= product.floor
+  }
+
+  claim is_safe(sale, product)
+
+  prove every purchase: Purchase {
+    every order: [OfferId] {
+      if purchase.product == product and accepts(sale, purchase, order) {
+        price_paid(sale, product.price, order) >= product.floor
+      }
+    }
+  } by {
+    prove is_in_a_group(order, groups.map(group => group.cheapest.offers))
+    at = groups.find_where(group => is_part_of(order, group.cheapest.offers)) else 0
+    prove checkout.is_drawn_from(order, groups[at].cheapest.offers)
+    prove groups[at].is_measured(sale, product.price)
+  }
+}
