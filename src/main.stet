@@ -5,6 +5,7 @@ import system
 import ./audit
 import ./budget { Steps }
 import ./catalog
+import ./checkout { is_safe }
 import ./floors { Limits, StackLimit, Verdict }
 import ./groups
 import ./json_report
@@ -64,6 +65,12 @@ fn print(report: Str) {
 }
 
 fn run_check(stacking: Stacking, catalog_file: Source, check: Check, options: Options) -> Verdict {
+  claim if succeeds and exit_code(result) == 0 {
+    any catalog.parse(file) returned products {
+      file == catalog_file and every product in products { is_safe(stacking.sale, product) }
+    }
+  }
+
   limits = Limits { steps: options.steps, stacks: check.max_stacks }
   found = audit.run(stacking, catalog.parse(catalog_file), limits)
   print(
@@ -77,6 +84,13 @@ fn run_check(stacking: Stacking, catalog_file: Source, check: Check, options: Op
 }
 
 fn run_groups(stacking: Stacking, catalog_file: Source, sku: Str, options: Options) -> Verdict {
+  claim if succeeds and exit_code(result) == 0 {
+    any catalog.parse(file) returned products {
+      file == catalog_file
+        and any product in products { product.sku == sku and is_safe(stacking.sale, product) }
+    }
+  }
+
   products = catalog.parse(catalog_file)
   product = products.first_where(each => each.sku == sku)
     else fail Mistake { message: "{catalog_file.name}: there's no product {sku}" }
@@ -102,6 +116,11 @@ fn run(options: Options) -> Verdict {
 }
 
 fn main() -> u8 {
+  // Once the command line has been read, only the verdict "safe" exits with 0.
+  claim if result == 0 {
+    not run called or run_check returned :safe or run_groups returned :safe
+  }
+
   options = cli.read<Options>("stackcheck") catch e { return cli.report(e) }
   exit_code(run(options)) catch mistake {
     io.report(exit_trouble, "stackcheck: {system.unquoted_line(mistake.message)}")
