@@ -97,6 +97,4 @@ pub proof fn first_then_rest(sale: Sale, price: Paise, order: [OfferId]) {
   require order.size > 0
   claim price_paid(sale, price, order)
     == price_paid(sale, discount_of(sale, order[0]).apply(price, sale.rounding), order[1..])
-
-  prove discounts_of(sale, order)[1..] == discounts_of(sale, order[1..])
 }

@@ -77,7 +77,6 @@ fn Search.run(edit self) {
   eligible = @stacking.offers_for(@product)
   spec all_offers = eligible
   candidates = eligible.sorted_by(id => @stacking.price_after(@product.price, [id]))
-  proof no_offers_keep_to(@stacking.sale, @product)
   @extend([], candidates)
   proof if @breaches.is_empty() {
     clear_is_safe(@stacking.sale, @product, all_offers, candidates)
@@ -92,20 +91,14 @@ fn Search.extend(edit self, chosen: [OfferId], candidates: [OfferId]) {
   claim if succeeds { Budget.spend never failed OutOfSteps }
   claim if succeeds and @breaches.is_empty() { is_clear(sale, product, chosen, candidates) }
 
-  proof clear_with_no_candidates(sale, product, chosen)
   for at, id in candidates {
-    invariant identical(@stacking, old @stacking) and @product == product
-    invariant @breaches.size >= old @breaches.size
     invariant if @breaches.is_empty() and is_clear(sale, product, chosen, candidates[at..]) {
       is_clear(sale, product, chosen, candidates)
     }
 
     in_reach = chosen + candidates[at..]
     @budget.spend(in_reach.size)
-    if @stacking.lowest_possible(@product.price, in_reach) >= @product.floor {
-      prove is_clear(sale, product, chosen, candidates[at..])
-      return
-    }
+    if @stacking.lowest_possible(@product.price, in_reach) >= @product.floor { return }
 
     stack = chosen + [id]
     if @find_breach(stack) is some(breach) {

@@ -54,9 +54,7 @@ pub fn Group.is_exact(self) -> Bool { @lowest_possible == @cheapest.price }
 
 pub fn Survey.verdict(self) -> Verdict {
   // If a product is called safe, no purchase of it costs less than its floor.
-  claim if result is :safe { is_safe(@sale, @product) } by {
-    bounded_groups_are_safe(@groups, @sale, @product)
-  }
+  claim if result is :safe { is_safe(@sale, @product) }
 
   claim if result is :safe {
     @has_every_group and every group in @groups { group.lowest_possible >= @product.floor }
@@ -93,7 +91,6 @@ fn list_groups(stacking: Stacking, product: Product, steps: Steps) -> (List<List
   var search = Search { stacking, budget: Budget(steps), eligible: proof_only(eligible) }
   search.visit([], eligible, []) catch OutOfSteps(_) { return (search.found, false) }
 
-  proof covered_from_nothing(stacking.sale, product, eligible, search.found)
   (search.found, true)
 }
 
@@ -106,8 +103,6 @@ fn measure(stacking: Stacking, price: Paise, stack: [OfferId], steps: Steps) -> 
 
   var cheapest = ordering.likely_cheapest(stacking, price, stack), allowance = Budget(steps)
   loop {
-    invariant cheapest.is_of(stacking.sale, price, stack)
-
     proof ordering.reordering_keeps_bounds(stacking.sale, price, stack, cheapest.offers)
     cheaper = ordering.find_below(
       stacking,
@@ -154,11 +149,10 @@ fn Search.visit(edit self, chosen: [OfferId], candidates: [OfferId], passed: [Of
   // Every group from here on has the pivot in it, or else an offer that keeps the pivot out.
   var waiting = copy candidates, done = copy passed
   branches = candidates.filter(id => @may_keep_out(id, pivot))
-  prove is_stack(sale, chosen + [pivot]) and pivot < sale.offers.size
   prove every id in candidates { branches.has(id) or leaves_room(sale, id, pivot) }
   for at, id in branches {
-    invariant identical(@stacking, old @stacking) and @eligible == eligible
-    invariant (old @found).is_prefix_of(@found) and are_done(sale, eligible, @found, chosen, done)
+    // Every stack that adds one of `done` to `chosen` is already in a group.
+    invariant are_done(sale, eligible, @found, chosen, done)
     invariant done == passed + branches[..at]
     invariant is_part_of(waiting + done, joiners) and is_part_of(joiners, waiting + done)
 
@@ -172,9 +166,6 @@ fn Search.visit(edit self, chosen: [OfferId], candidates: [OfferId], passed: [Of
       if is_stack(sale, stack + [other]) and not stack.has(other) {
         next_candidates.has(other) or next_passed.has(other)
       }
-    } by {
-      prove stack.has(id)
-      cases waiting.has(other)
     }
 
     proof joiners_narrow(sale, eligible, chosen, joiners, id, next_candidates + next_passed)

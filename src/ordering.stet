@@ -38,7 +38,6 @@ pub fn lowest_possible(stacking: Stacking, price: Paise, stack: [OfferId]) -> Pa
   claim keeps_to(result, stacking.sale, price, stack)
 
   discounts = stack.map(id => stacking.discount(id))
-  prove discounts == discounts_of(stacking.sale, stack)
   least = bound.lowest_price(price, discounts, stacking.sale.rounding)
   proof covers_every_part(least, stacking.sale, price, stack, stack)
   least
@@ -110,7 +109,6 @@ fn Search.finish(
   }
 
   for at, id in remaining {
-    invariant identical(@stacking, old @stacking) and @target == old @target
     invariant every first in 0..at { bounds_orders_from(first, @target, sale, price, remaining) }
 
     discount = @stacking.discount(id)

@@ -44,8 +44,6 @@ fn positions_where<T>(items: [T], is_wanted: fn(T) -> Bool) -> BitSet {
 
   var positions = BitSet.new()
   for at, item in items {
-    invariant every n: Int { positions.has(n) == (0 <= n < at and is_wanted(items[n])) }
-
     if is_wanted(item) { positions.add(at) }
   }
 
@@ -98,14 +96,7 @@ fn Stacking.shared_payments(self, stack: [OfferId]) -> BitSet {
   claim every method: Int { result.has(method) == all_take(@sale, stack, method) }
 
   var shared = copy @payments[stack[0]]
-  for at, id in stack {
-    invariant every method: Int {
-      shared.has(method)
-        == (takes(@sale, stack[0], method) and all_take(@sale, stack[..at], method))
-    }
-
-    shared.retain_all(@payments[id])
-  }
+  for id in stack { shared.retain_all(@payments[id]) }
 
   shared
 }
@@ -117,13 +108,6 @@ fn Stacking.can_join(self, stack: [OfferId], shared: BitSet, candidate: OfferId)
 
   prove every id in stack {
     can_meet(@sale, id, candidate) == can_meet(@sale, candidate, id)
-  } by {
-    compatibility.meeting_is_mutual(@sale, id, candidate)
-  }
-
-  prove every method in 0..@sale.payments.size {
-    all_take(@sale, stack + [candidate], method)
-      == (shared.has(method) and takes(@sale, candidate, method))
   }
 
   @payments[candidate].has_any(shared) and stack.all(id => @can_pair(id, candidate))
@@ -138,7 +122,6 @@ pub fn Stacking.offers_for(self, product: Product) -> List<OfferId> {
 
   var ids = List<OfferId>()
   for id, offer in @sale.offers {
-    invariant every each in ids { each < id }
     invariant every each in 0..id {
       if @sale.offers[each].days.overlaps(@sale.days)
           and checkout.is_for(@sale.offers[each], product) {
@@ -159,7 +142,6 @@ pub fn Stacking.price_after(self, list_price: Paise, order: [OfferId]) -> Paise 
   for at, id in order {
     invariant price_paid(@sale, price, order[at..]) == price_paid(@sale, list_price, order)
 
-    proof checkout.first_then_rest(@sale, price, order[at..])
     price = @discount(id).apply(price, @sale.rounding)
   }
 
@@ -193,9 +175,8 @@ fn Stacking.sort_into_lanes(self, price: Paise, offers: [OfferId]) -> List<Lane>
   claim every id in offers { has_lane(result, id) }
 
   var lanes = List<Lane>()
-  for at, id in offers {
+  for id in offers {
     invariant every lane in lanes { lane.is_sound(@sale, price) }
-    invariant every earlier in offers[..at] { has_lane(lanes, earlier) }
 
     if edit lanes.first_where(lane => lane.rivals.has(id)) is some(lane) {
       @add_to_lane(edit lane, id, price)

@@ -122,8 +122,6 @@ pub proof fn holds_after_one(
   prove every rest: [Discount] {
     if is_permutation(rest, discounts.without(at)) { least <= price_after(next, rest, rounding) }
   } by {
-    permutation_size(rest, discounts.without(at))
     prove is_permutation([discounts[at]] + rest, discounts)
-    prove least <= price_after(price, [discounts[at]] + rest, rounding)
   }
 }

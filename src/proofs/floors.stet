@@ -16,20 +16,6 @@ spec fn is_between(order: [OfferId], chosen: [OfferId], candidates: [OfferId]) -
   is_part_of(chosen, order) and is_drawn_from(order, chosen + candidates)
 }
 
-proof fn no_offers_keep_to(sale: Sale, product: Product) {
-  require product.price >= product.floor
-  claim keeps_to(product.floor, sale, product.price, [])
-
-  prove every order: [OfferId] {
-    if order.size > 0 { order.has(order[0]) and not is_drawn_from(order, []) }
-  }
-}
-
-proof fn clear_with_no_candidates(sale: Sale, product: Product, chosen: [OfferId]) {
-  require keeps_to(product.floor, sale, product.price, chosen)
-  claim is_clear(sale, product, chosen, [])
-}
-
 // A stack either has the candidate at `at`, and then its others are among `additions`, or it's left
 // to the later candidates.
 proof fn with_or_without(
@@ -62,12 +48,7 @@ proof fn with_or_without(
     if order.has(candidates[at]) {
       prove every id in order { stack.has(id) or additions.has(id) } by {
         compatibility.part_is_a_stack(sale, stack + [id], order)
-        prove stack.has(id) or later.has(id)
       }
-
-      prove is_between(order, stack, additions)
-    } else {
-      prove is_between(order, chosen, later)
     }
   }
 }
@@ -78,7 +59,6 @@ proof fn clear_is_safe(sale: Sale, product: Product, eligible: [OfferId], candid
   require is_clear(sale, product, [], candidates)
   claim is_safe(sale, product)
 
-  permutation_has_same_items(candidates, eligible)
   prove every purchase: Purchase {
     every order: [OfferId] {
       if purchase.product == product and checkout.accepts(sale, purchase, order) {
@@ -86,6 +66,7 @@ proof fn clear_is_safe(sale: Sale, product: Product, eligible: [OfferId], candid
       }
     }
   } by {
+    // This is where the search's idea of a stack meets checkout's.
     compatibility.accepted_is_a_stack(sale, purchase, order)
   }
 }

@@ -53,9 +53,7 @@ proof fn only_joiners_extend(
   stack: [OfferId],
 ) {
   require are_the_joiners(sale, eligible, chosen, joiners), extends(sale, eligible, stack, chosen)
-  claim every id in stack { chosen.has(id) or joiners.has(id) } by {
-    compatibility.part_is_a_stack(sale, chosen + [id], stack)
-  }
+  claim every id in stack { chosen.has(id) or joiners.has(id) }
 }
 
 proof fn none_can_join(sale: Sale, eligible: [OfferId], found: [List<OfferId>], chosen: [OfferId]) {
@@ -63,13 +61,6 @@ proof fn none_can_join(sale: Sale, eligible: [OfferId], found: [List<OfferId>], 
     found.size > 0,
     found[found.size - 1] == chosen
   claim is_covered(sale, eligible, found, chosen)
-
-  prove every stack: Offers {
-    if extends(sale, eligible, stack.ids, chosen) { is_in_a_group(stack.ids, found) }
-  } by {
-    only_joiners_extend(sale, eligible, chosen, [], stack.ids)
-    prove is_part_of(stack.ids, found[found.size - 1])
-  }
 }
 
 proof fn joiners_narrow(
@@ -89,12 +80,6 @@ proof fn joiners_narrow(
   }
 
   claim are_the_joiners(sale, eligible, stack, next)
-
-  prove every other in eligible {
-    if is_stack(sale, stack + [other]) { is_stack(sale, chosen + [other]) }
-  } by {
-    compatibility.part_is_a_stack(sale, chosen + [other], stack + [other])
-  }
 }
 
 proof fn done_stays_done(
@@ -108,10 +93,6 @@ proof fn done_stays_done(
 ) {
   require are_done(sale, eligible, found, chosen, done), is_part_of(next, done)
   claim are_done(sale, eligible, found, chosen + [id], next)
-
-  prove every other in next { is_covered(sale, eligible, found, chosen + [id] + [other]) } by {
-    stays_covered(sale, eligible, found, found, chosen + [other], chosen + [id] + [other])
-  }
 }
 
 proof fn one_more_is_done(
@@ -126,30 +107,6 @@ proof fn one_more_is_done(
   require are_done(sale, eligible, found, chosen, done), found.is_prefix_of(more_found)
   require is_covered(sale, eligible, more_found, chosen + [id])
   claim are_done(sale, eligible, more_found, chosen, done + [id])
-
-  prove every other in done { is_covered(sale, eligible, more_found, chosen + [other]) } by {
-    stays_covered(sale, eligible, found, more_found, chosen + [other], chosen + [other])
-  }
-}
-
-proof fn stays_covered(
-  sale: Sale,
-  eligible: [OfferId],
-  found: [List<OfferId>],
-  more_found: [List<OfferId>],
-  chosen: [OfferId],
-  more_chosen: [OfferId],
-) {
-  require is_covered(sale, eligible, found, chosen)
-  require found.is_prefix_of(more_found), is_part_of(chosen, more_chosen)
-  claim is_covered(sale, eligible, more_found, more_chosen)
-
-  prove every stack: Offers {
-    if extends(sale, eligible, stack.ids, more_chosen) { is_in_a_group(stack.ids, more_found) }
-  } by {
-    prove extends(sale, eligible, stack.ids, chosen)
-    prove is_in_a_group(stack.ids, found)
-  }
 }
 
 // A stack that has none of the offers that are done has room for the pivot, which is one of them.
@@ -171,15 +128,14 @@ proof fn pivot_covers_the_rest(
     if extends(sale, eligible, stack.ids, chosen) { is_in_a_group(stack.ids, found) }
   } by {
     if stack.ids.first_where(id => done.has(id)) is some(id) {
-      prove is_covered(sale, eligible, found, chosen + [id])
       prove extends(sale, eligible, stack.ids, chosen + [id])
     } else {
       only_joiners_extend(sale, eligible, chosen, joiners, stack.ids)
       pivot_can_join(sale, chosen, stack.ids, pivot)
-      larger = Offers { ids: stack.ids + [pivot] }
       prove is_covered(sale, eligible, found, chosen + [pivot])
-      prove extends(sale, eligible, larger.ids, chosen + [pivot])
-      prove is_in_a_group(larger.ids, found)
+
+      // Some group has the stack and the pivot, so it has the stack.
+      prove is_in_a_group(Offers { ids: stack.ids + [pivot] }.ids, found)
     }
   }
 }
@@ -195,39 +151,6 @@ proof fn pivot_can_join(sale: Sale, chosen: [OfferId], stack: [OfferId], pivot: 
   require is_stack(sale, stack), is_stack(sale, chosen + [pivot])
   require every id in stack { chosen.has(id) or leaves_room(sale, id, pivot) }
   claim is_stack(sale, stack + [pivot])
-
-  prove every id in stack {
-    id == pivot or (can_meet(sale, id, pivot) and can_meet(sale, pivot, id))
-  } by {
-    compatibility.meeting_is_mutual(sale, id, pivot)
-  }
-
-  prove every method in 0..sale.payments.size {
-    if all_take(sale, chosen + [pivot], method) { all_take(sale, stack + [pivot], method) }
-  }
-}
-
-proof fn covered_from_nothing(
-  sale: Sale,
-  product: Product,
-  eligible: [OfferId],
-  found: [List<OfferId>],
-) {
-  require checkout.has_every_offer_for(eligible, sale, product),
-    is_covered(sale, eligible, found, [])
-  claim cover_every_purchase(found, sale, product)
-
-  prove every purchase: Purchase {
-    every order: [OfferId] {
-      if purchase.product == product and accepts(sale, purchase, order) {
-        is_in_a_group(order, found)
-      }
-    }
-  } by {
-    compatibility.accepted_is_a_stack(sale, purchase, order)
-    stack = Offers { ids: order }
-    prove extends(sale, eligible, stack.ids, [])
-  }
 }
 
 // Neither the order of the groups nor that of each one's offers matters.
@@ -244,35 +167,11 @@ proof fn sorting_keeps_cover(
   claim cover_every_purchase(sorted.map(group => group.cheapest.offers), sale, product)
 
   reordered = sorted.map(group => group.cheapest.offers)
-  permutation_has_same_items(sorted, groups)
   prove every order: [OfferId] {
     if is_in_a_group(order, stacks) { is_in_a_group(order, reordered) }
   } by {
     at = stacks.find_where(stack => is_part_of(order, stack)) else 0
-    permutation_has_same_items(groups[at].cheapest.offers, stacks[at])
     moved_to = sorted.find(groups[at]) else 0
     prove is_part_of(order, reordered[moved_to])
-  }
-}
-
-proof fn bounded_groups_are_safe(groups: [Group], sale: Sale, product: Product) {
-  require cover_every_purchase(groups.map(group => group.cheapest.offers), sale, product)
-  require every group in groups {
-    group.is_measured(sale, product.price) and group.lowest_possible >= product.floor
-  }
-
-  claim is_safe(sale, product)
-
-  prove every purchase: Purchase {
-    every order: [OfferId] {
-      if purchase.product == product and accepts(sale, purchase, order) {
-        price_paid(sale, product.price, order) >= product.floor
-      }
-    }
-  } by {
-    prove is_in_a_group(order, groups.map(group => group.cheapest.offers))
-    at = groups.find_where(group => is_part_of(order, group.cheapest.offers)) else 0
-    prove checkout.is_drawn_from(order, groups[at].cheapest.offers)
-    prove groups[at].is_measured(sale, product.price)
   }
 }

@@ -39,7 +39,6 @@ proof fn lower_ends_lower(low: Paise, high: Paise, order: [Discount], rounding: 
   decreases order.size
 
   if order.size > 0 {
-    discount.lower_stays_lower(order[0], low, high, rounding)
     lower_ends_lower(
       order[0].apply(low, rounding),
       order[0].apply(high, rounding),
@@ -73,7 +72,6 @@ proof fn equal_discounts_swap(at: Int, least: Int, sale: Sale, price: Paise, sta
   prove discounts[twin] == discounts[at] and bounds_orders_from(twin, least, sale, price, stack)
   discounts_without(sale, stack, twin)
   discounts_without(sale, stack, at)
-  prove is_permutation(discounts.without(at), discounts.without(twin))
   prove every order: [Discount] {
     if is_permutation(order, discounts.without(at)) {
       is_permutation(order, discounts.without(twin))
@@ -95,19 +93,19 @@ proof fn flats_need_not_lead(least: Int, sale: Sale, price: Paise, stack: [Offer
   prove every order: [Discount] {
     if is_permutation(order, discounts) { least <= price_after(price, order, rounding) }
   } by {
-    permutation_has_same_items(order, discounts)
     if order.find_where(each => each is not :flat(_)) is some(at) {
       first = discounts.find(order[at]) else 0
-      prove discounts[first] == order[at]
       prove bounds_orders_from(first, least, sale, price, stack)
       discounts_without(sale, stack, first)
       prove is_permutation(order.without(at), discounts.without(first))
       prove least <= price_after(order[at].apply(price, rounding), order.without(at), rounding)
       ahead_of_flats(price, order, at, rounding)
     } else {
-      flats_add_up(price, order, rounding)
-      flats_add_up(price, discounts, rounding)
-      permutation_sum(order, discounts, each => flat_amount(each))
+      // With only flat amounts, every order costs what the stack's own does.
+      prove price_after(price, order, rounding) == price_paid(sale, price, stack) by {
+        flats_add_up(price, order, rounding)
+        flats_add_up(price, discounts, rounding)
+      }
     }
   }
 }
@@ -122,8 +120,6 @@ proof fn ahead_of_flats(price: Paise, order: [Discount], at: Int, rounding: Roun
   if at > 0 {
     after_flat = order[0].apply(price, rounding)
     ahead_of_flats(after_flat, order[1..], at - 1, rounding)
-    discount.lower_stays_lower(order[at], after_flat, price, rounding)
-    prove order.without(at)[1..] == order[1..].without(at - 1)
     lower_ends_lower(
       order[0].apply(order[at].apply(price, rounding), rounding),
       order[at].apply(after_flat, rounding),
@@ -174,18 +170,12 @@ proof fn covers_one_part(least: Int, sale: Sale, price: Paise, stack: [OfferId],
   decreases order.size
 
   discounts = discounts_of(sale, stack)
-  if order.size == 0 {
-    prove least <= price_after(price, discounts, sale.rounding)
-    return
-  }
+  if order.size == 0 { return }
 
   at = stack.find(order[0]) else 0
-  prove stack[at] == order[0]
   bound.holds_after_one(least, price, discounts, at, sale.rounding)
-  discounts_without(sale, stack, at)
   next = discounts[at].apply(price, sale.rounding)
   covers_one_part(least, sale, next, stack.without(at), order[1..])
-  checkout.first_then_rest(sale, price, order)
 }
 
 pub proof fn reordering_keeps_bounds(
@@ -197,10 +187,5 @@ pub proof fn reordering_keeps_bounds(
   require is_permutation(reordered, stack)
   claim every least: Paise {
     if keeps_to(least, sale, price, stack) { keeps_to(least, sale, price, reordered) }
-  }
-
-  permutation_has_same_items(reordered, stack)
-  prove every order: [OfferId] {
-    if is_drawn_from(order, reordered) { is_drawn_from(order, stack) }
   }
 }

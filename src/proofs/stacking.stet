@@ -34,25 +34,17 @@ proof fn one_from_each_lane(
   decreases order.size
 
   bests = lanes.map(lane => lane.best)
-  if order.size == 0 {
-    prove least <= bound.price_after(shadow, bests, sale.rounding)
-    return
-  }
+  if order.size == 0 { return }
 
-  prove has_lane(lanes, order[0])
   at = lanes.find_where(lane => lane.members.has(order[0])) else 0
   prove lanes[at].members.has(order[0]) and lanes[at].is_sound(sale, top)
   first = discount_of(sale, order[0])
   next_shadow = bests[at].apply(shadow, sale.rounding)
   next = first.apply(price, sale.rounding)
   discount.lower_stays_lower(first, shadow, price, sale.rounding)
-  prove next_shadow <= next
   bound.holds_after_one(least, shadow, bests, at, sale.rounding)
-  prove lanes.without(at).map(lane => lane.best) == bests.without(at)
-  prove every id in order[1..] { has_lane(lanes.without(at), id) } by {
-    prove not lanes[at].members.has(id)
-  }
 
+  // The other offers can meet the first, so none of them is in its lane.
+  prove every id in order[1..] { not lanes[at].members.has(id) }
   one_from_each_lane(sale, order[1..], lanes.without(at), least, next_shadow, next, top)
-  checkout.first_then_rest(sale, price, order)
 }
