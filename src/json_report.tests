@@ -59,3 +59,28 @@ test "the model accepts every example that's printed, and agrees with every verd
     }
   }
 }
+
+test "a hurried report on groups claims no more than the model allows" (seed: u64, steps: u8) {
+  world = model.random_world(seed)
+  item = world.items[0]
+  lowest = world.lowest_prices(item)
+  stacking = fixtures.stacking_of(world.rule_file())
+  survey = groups.survey(stacking, fixtures.products_of(world.catalog_file())[0], steps)
+  report = json.decode<SurveyReport>(of_survey(stacking.sale, survey))
+  expect report.verdict == survey.verdict() and report.has_every_group == survey.has_every_group
+  expect report.groups.size == survey.groups.size
+  for group in report.groups {
+    most = item.price - lowest[group.example.offers.map(step => number_in(step.name)).sorted()]
+    expect group.max_discount_paise >= most
+    expect group.is_exact == (group.max_discount_paise == item.price - group.example.paid_paise)
+  }
+}
+
+test "a group whose search is cut short reports its bound, and not its example's discount" {
+  stacking = offers(["10%", "20%", "30%", "50%"])
+  survey = groups.survey(stacking, product("80", "20.13"), 40)
+  report = json.decode<SurveyReport>(of_survey(stacking.sale, survey))
+  [group] = report.groups else panic("there's one group")
+  expect report.verdict == :undecided and not group.is_exact
+  expect (group.max_discount_paise, group.example.paid_paise) == (5988, 2016)
+}

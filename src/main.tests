@@ -125,6 +125,34 @@ test "groups flags a list or a price that it hasn't settled" with scenarios {
   })
 }
 
+test "groups prints a bound as the most that's taken off, and not its example" with scenarios {
+  with_tool(() => {
+    // These leave ₹20.16 of ₹80 in any order, and the bound allows a paisa for each rounding.
+    write_file("four", [10, 20, 30, 50].map(n => "offer N{n}\ndiscount {n}%\n").join(""))
+    (floor, finding, code) = each(
+      ("20.12", "is safe", 0),
+      ("20.13", "is NOT known to be safe", 3),
+      ("20.17", "can be sold below the floor", 1),
+    )
+
+    write_file("catalog", products.replace("80,30", "80,{floor}"))
+    result = run_command("groups catalog sale four --sku PEN --steps 40")
+    expect result.stdout.contains(
+      "takes off at most ₹59.88.\n  That's a bound. The most that was found is ₹59.84.\n"
+    )
+    expect result.stdout.ends_with("PEN, with a floor of ₹{floor}, {finding}.\n")
+    expect result.exit_code == code
+  })
+}
+
+test "a search that runs out of steps after a breach is flagged too" with scenarios {
+  with_tool(() => {
+    result = run_command("check catalog sale offers --steps 8")
+    expect result.exit_code == 1
+    expect result.stdout.contains("Raise --steps to look further (1 product):\n  KITE\n")
+  })
+}
+
 test "--json changes the report, and not the exit code" with scenarios {
   with_tool(() => {
     result = run_command("{each("check", "groups --sku KITE")} catalog sale offers --json")
