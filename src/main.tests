@@ -178,6 +178,14 @@ test "bad input gets a message and no report" with scenarios {
   })
 }
 
+test "a file with CR for its line endings isn't taken for one long comment" with scenarios {
+  with_tool(() => {
+    write_file("mac", "# Toys\roffer HALF\rdiscount 50%\r")
+    expect run_command("check catalog sale mac")
+      == refusal("mac:1: there's a line break here that isn't LF or CR LF")
+  })
+}
+
 // Changes one byte of each file, or cuts the file short there.
 test "damaged input is refused or checked, with no panic or hang" (position: u16, new_byte: u8?) {
   sources = [settings + offers, products].map(text => {
