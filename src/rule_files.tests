@@ -1,3 +1,6 @@
+import random
+import ./model
+
 const settings = "sale 2027-10-10 to 2027-10-20\naccepts UPI, card\nrounding up\n"
 
 // The settings come last, since the order of the files doesn't matter.
@@ -69,5 +72,24 @@ test "a mistake is reported with its file and line" {
 test "the rounding has to be declared" {
   expect parse([Source { name: "sale", text: settings.replace("rounding up", "") }]) fails Mistake {
     message: `one rule file must have a line such as "rounding half-up" before its offers`,
+  }
+}
+
+// Unicode's other line breaks. Editors differ on which of them they show as one.
+const odd_breaks: List<Text> = ["\r", "\u{b}", "\u{c}", "\u{85}", "\u{2028}", "\u{2029}"]
+
+test "however its lines end, a file gives the same sale or is refused" (seed: u64) {
+  var rng = random.new(seed)
+  plain = model.random_world(seed).rule_file()
+  lines = plain.lines().map(line => if rng.below(2) == 0 { "{line} # Agreed." } else { "{line}" })
+  expected = parse([Source { name: "r", text: plain }])
+  for ending in odd_breaks + [""] {
+    expect parse([Source { name: "r", text: lines.join("{ending}\n") }]) == expected
+  }
+
+  at = 1 + rng.below(lines.size - 1)
+  for ending in odd_breaks {
+    text = lines[..at].join("\n") + ending + lines[at..].join("\n")
+    expect parse([Source { name: "r", text }]) fails Mistake { .. }
   }
 }
