@@ -25,4 +25,5 @@ The spec is a short brief, so these were decided here. Each should be compared w
 - In `groups`, listing the groups gets `--steps`, and their orders share as many again. So it and `check` can differ in what they leave undecided.
 - Names, categories and payment methods ignore case, but a sku doesn't.
 - An unknown keyword, payment method or excluded name is refused. So are a repeated offer or sku, an offer or group called `all`, a group with an offer's name, and a catalog with no products.
+- Lines end with LF or CR LF. In a rule file, any other line break within a line is refused, even in a comment.
 - An amount has at most two decimals and is at most ₹1 lakh crore. Its commas may be Indian or Western. A percentage has at most two decimals and is at most 100.

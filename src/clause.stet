@@ -14,6 +14,10 @@ pub fn read_all(file: Source) -> List<Clause> {
   var clauses = List<Clause>()
   for index, line in file.text.trim_prefix("\u{feff}").lines() {
     place = file.place(index + 1)
+    if unicode.trim(line).chars.any(char => is_line_break(char)) {
+      fail place.mistake("there's a line break here that isn't LF or CR LF")
+    }
+
     text = unicode.trim(split_unquoted(line, '#')[0]).replace("\t", " ")
     if text.count("\"") % 2 == 1 { fail place.mistake("a quote isn't closed") }
     if text.is_empty() { continue }
@@ -24,6 +28,12 @@ pub fn read_all(file: Source) -> List<Clause> {
   }
 
   clauses
+}
+
+// Editors differ on which of these start a new line, so there's no telling whether what follows one
+// is a rule of its own or the rest of a comment.
+fn is_line_break(char: Char) -> Bool {
+  char is '\r' | '\u{b}' | '\u{c}' | '\u{85}' | '\u{2028}' | '\u{2029}'
 }
 
 // Splits at each separator that's outside double quotes. The parts keep their quotes.
