@@ -186,6 +186,15 @@ test "a file with CR for its line endings isn't taken for one long comment" with
   })
 }
 
+test "a product isn't left out of an offer by a difference that nobody can see" with scenarios {
+  with_tool(() => {
+    path = each("soft\u{a0}toys", "soft  toys", "soft toys\u{200b}")
+    write_file("catalog", products + "DUCK,soft toys,100,0\nBEAR,{path},1000,900\n")
+    write_file("half", "offer HALF\ndiscount 50%\ncategories soft toys")
+    expect run_command("check catalog sale half").exit_code == 1
+  })
+}
+
 // Changes one byte of each file, or cuts the file short there.
 test "damaged input is refused or checked, with no panic or hang" (position: u16, new_byte: u8?) {
   sources = [settings + offers, products].map(text => {
