@@ -1,4 +1,5 @@
 import random
+import ./fixtures
 import ./model
 
 const settings = "sale 2027-10-10 to 2027-10-20\naccepts UPI, card\nrounding up\n"
@@ -92,4 +93,52 @@ test "however its lines end, a file gives the same sale or is refused" (seed: u6
     text = lines[..at].join("\n") + ending + lines[at..].join("\n")
     expect parse([Source { name: "r", text }]) fails Mistake { .. }
   }
+}
+
+// Writes each _ as a run of characters that looks like a space, and a different one each time.
+fn disguise(edit rng: random.Rng, text: Str) -> Text {
+  spaces = " \t\u{a0}\u{2009}\u{202f}\u{3000}".char_list()
+  unseen = spaces + "\u{ad}\u{200b}\u{200c}\u{200d}\u{200e}\u{2060}\u{feff}".char_list()
+  var written = ""
+  for char in text.chars {
+    if char == '_' {
+      for _ in 0..rng.below(3) { written.push_char(unseen[rng.below(unseen.size)]) }
+      written.push_char(spaces[rng.below(spaces.size)])
+    } else {
+      written.push_char(char)
+    }
+  }
+
+  written
+}
+
+test "names that look alike are the same name, wherever they're written" (seed: u64) {
+  rules = """
+    sale 2027-10-10
+    accepts gift_card, upi
+    rounding up
+    offer big_deal
+      discount 5
+      categories soft_toys/teddy_bears
+      payments gift_card
+      group bank_offers
+    offer B
+      discount 5
+      except soft_toys
+      group bank_offers
+    offer C
+      discount 5
+      categories softtoys
+      excludes big_deal
+    """
+
+  var rng = random.new(seed)
+  [a, b, c] = parse([Source { name: "r", text: disguise(edit rng, rules) }]).offers
+    else panic("there are three offers")
+  row = disguise(edit rng, "P,_soft_toys_/teddy_bears_,9,9")
+  bear = fixtures.products_of("sku,category,price,floor\n{row}")[0]
+
+  expect a.covers(bear) and not b.covers(bear) and not c.covers(bear)
+  expect a.payments == ["gift card"]
+  expect sale.are_exclusive(a, b) and sale.are_exclusive(a, c) and not sale.are_exclusive(b, c)
 }
