@@ -23,7 +23,7 @@ The spec is a short brief, so these were decided here. Each should be compared w
 - `check` lists first the stacks that affect the most products. Its example is the deepest breach that it came across, which needn't be the cheapest order. `groups` looks for that.
 - If the steps run out just after a product's first breach is found, that stack is still reported, and may have offers to spare.
 - In `groups`, listing the groups gets `--steps`, and their orders share as many again. So it and `check` can differ in what they leave undecided.
-- Names, categories and payment methods ignore case, but a sku doesn't.
+- Names, categories and payment methods ignore case, invisible characters, and the kind and number of spaces between two words. A sku doesn't.
 - An unknown keyword, payment method or excluded name is refused. So are a repeated offer or sku, an offer or group called `all`, a group with an offer's name, and a catalog with no products.
 - Lines end with LF or CR LF. In a rule file, any other line break within a line is refused, even in a comment.
 - An amount has at most two decimals and is at most ₹1 lakh crore. Its commas may be Indian or Western. A percentage has at most two decimals and is at most 100.

@@ -3,6 +3,7 @@ import csv
 import unicode
 import ./category { Category }
 import ./money { Paise }
+import ./names
 import ./source { Mistake, Place, Source }
 
 // The seller is paid too little if a purchase costs less than `floor`.
@@ -23,7 +24,7 @@ pub fn parse(file: Source) -> List<Product> {
 
 fn read_rows(file: Source) -> List<Product> {
   var rows = csv.named_reader(file.text, ',')
-  rows.rename_columns(name => unicode.name_key(name))
+  rows.rename_columns(name => names.key(name))
   var products = List<Product>(), first_lines = Map<Text, Int>()
   while rows.next() {
     place = file.place(rows.line)

@@ -1,11 +1,11 @@
 // Categories nest, so electronics/phones is inside electronics.
-import unicode
+import ./names
 
 pub type Category { pub readonly levels: List<Text> }
 
-// Ignores case, and the spaces around each level. Returns none if a level is blank.
+// Returns none if a level is blank.
 pub fn parse(text: Str) -> Category? {
-  levels = text.split('/').map(level => unicode.name_key(level))
+  levels = text.split('/').map(level => names.key(level))
   if levels.any(level => level.is_empty()) { return none }
 
   Category { levels }

@@ -4,6 +4,7 @@ import unicode
 import ./category { Category }
 import ./discount { Discount, Rounding }
 import ./money { Paise }
+import ./names
 import ./sale { Days }
 import ./source { Mistake, Place, Source }
 
@@ -68,8 +69,8 @@ pub fn Clause.name(self) -> Text {
   name
 }
 
-// Returns the names in the form in which they're compared, which ignores case.
-pub fn Clause.keys(self) -> List<Text> { @items().map(item => unicode.name_key(item)) }
+// Returns the names in the form in which they're compared.
+pub fn Clause.keys(self) -> List<Text> { @items().map(item => names.key(item)) }
 
 pub fn Clause.categories(self) -> List<Category> {
   var categories = List<Category>()

@@ -1,6 +1,6 @@
 // Reads the teams' rule files into one Sale. README.md describes the language.
-import unicode
 import ./clause { Clause }
+import ./names
 import ./sale { Offer, Sale }
 import ./source { Mistake, Place, Source }
 
@@ -69,7 +69,7 @@ fn Section.required(self, keyword: Str, sample: Str) -> Clause {
   }
 }
 
-fn Draft.label(self) -> Text { unicode.name_key(@heading.name()) }
+fn Draft.label(self) -> Text { names.key(@heading.name()) }
 
 // Returns all that `excludes` may name. Each label has only one meaning.
 fn collect_labels(drafts: [Draft]) -> Set<Text> {
