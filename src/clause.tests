@@ -15,6 +15,11 @@ test "a list is split at the commas outside quotes" {
   expect clause("team  # nobody") fails Mistake { .. }
 }
 
+test "an inch mark isn't taken for the quotes around a name" {
+  expect clause(`categories tv/32", tv/43"`).categories() fails Mistake { .. }
+  expect clause(`categories "tv/32""", "tv/43"""`).keys() == [`tv/32"`, `tv/43"`]
+}
+
 test "the three forms of a discount" {
   expect clause("discount ₹1,200").discount() == :flat(120_000)
   expect clause("discount 7.5%").discount() == :percent(750, none)
