@@ -1,3 +1,5 @@
+import random
+
 fn clause(line: Str) -> Clause { read_all(Source { name: "r", text: line })[0] }
 
 test "comments, blank lines and indentation are skipped" {
@@ -18,6 +20,24 @@ test "a list is split at the commas outside quotes" {
 test "an inch mark isn't taken for the quotes around a name" {
   expect clause(`categories tv/32", tv/43"`).categories() fails Mistake { .. }
   expect clause(`categories "tv/32""", "tv/43"""`).keys() == [`tv/32"`, `tv/43"`]
+}
+
+test "any name can be written in quotes, and a bare one is never misread" (seed: u64) {
+  var rng = random.new(seed)
+  marks = `a ",#`.char_list()
+  meant = List
+    .filled_by(3, _ => "n{marks[rng.below(marks.size)]}{marks[rng.below(marks.size)]}")
+    .map(name => "{name.trim()}")
+
+  quoted = meant.map(name => `"` + name.replace(`"`, `""`) + `"`)
+  expect clause("group {quoted.join(", ")}  # 5\" wide").items() == meant
+
+  bare = meant.map(name => name.replace(",", "x").replace("#", "x"))
+  if bare.any(name => name.has('"')) {
+    expect clause("group {bare.join(", ")}").items() fails Mistake { .. }
+  } else {
+    expect clause("group {bare.join(", ")}").items() == bare
+  }
 }
 
 test "the three forms of a discount" {
