@@ -59,7 +59,7 @@ An offer is a line `offer NAME`, and then any of these lines, once each. Only `d
 | `group bank-offers` | A purchase gets at most one offer from each group |
 | `excludes CARD10, coupons` or `excludes all` | Never with these offers or groups. It's enough for one side to say so |
 
-`#` starts a comment. Put a name in double quotes if it has a comma or a `#`.
+`#` starts a comment. Put a name in double quotes if it has a comma, a `#` or a quote, and double each quote inside it, as in `"tv/32"""`.
 
 ## How sure it is
 The proofs start from the offers and products as they've been read, and end at the findings and the exit code. src/checkout.stet says what they mean by qualifying, excluding and "safe", so that's the file to compare with your checkout.

@@ -52,16 +52,25 @@ fn split_unquoted(text: Str, separator: u8) -> List<Str> {
   parts
 }
 
-fn unquote(text: Str) -> Text { unicode.trim(text.replace("\"", "")) }
-
 pub fn Clause.mistake(self, message: Str) -> Mistake { @place.mistake(message) }
 
 // Returns the names between the commas, as they were written.
 fn Clause.items(self) -> List<Text> {
-  items = split_unquoted(@value, ',').map(item => unquote(item))
+  items = split_unquoted(@value, ',').map(item => @read_name(unicode.trim(item)))
   if items.any(item => item.is_empty()) { fail @mistake("a name is blank") }
 
   items
+}
+
+// As in CSV, quotes go around a whole name, and a quote that's part of the name is doubled.
+fn Clause.read_name(self, text: Str) -> Text {
+  if not text.has('"') { return text }
+
+  if text.strip_prefix(`"`) is some(rest) and rest.strip_suffix(`"`) is some(inside) {
+    if not inside.replace(`""`, "").has('"') { return unicode.trim(inside).replace(`""`, `"`) }
+  }
+
+  fail @mistake(`put quotes around the whole name, and double any inside it, as in "tv/32"""`)
 }
 
 pub fn Clause.name(self) -> Text {

@@ -22,6 +22,8 @@ test "an inch mark isn't taken for the quotes around a name" {
   expect clause(`categories "tv/32""", "tv/43"""`).keys() == [`tv/32"`, `tv/43"`]
 }
 
+fn names_in(line: Str) -> List<Text> { clause(line).items() }
+
 test "any name can be written in quotes, and a bare one is never misread" (seed: u64) {
   var rng = random.new(seed)
   marks = `a ",#`.char_list()
@@ -30,13 +32,13 @@ test "any name can be written in quotes, and a bare one is never misread" (seed:
     .map(name => "{name.trim()}")
 
   quoted = meant.map(name => `"` + name.replace(`"`, `""`) + `"`)
-  expect clause("group {quoted.join(", ")}  # 5\" wide").items() == meant
+  expect names_in("group {quoted.join(", ")}  # 5\" wide") == meant
 
   bare = meant.map(name => name.replace(",", "x").replace("#", "x"))
   if bare.any(name => name.has('"')) {
-    expect clause("group {bare.join(", ")}").items() fails Mistake { .. }
+    expect names_in("group {bare.join(", ")}") fails Mistake { .. }
   } else {
-    expect clause("group {bare.join(", ")}").items() == bare
+    expect names_in("group {bare.join(", ")}") == bare
   }
 }
 
