@@ -12,6 +12,10 @@ test "a doubtful amount is refused" {
   expect parse_rupees(each("1000000000000.01", "99999999999999999999999")) is none
 }
 
+test "a point isn't taken where it may mark thousands, nor a comma where it may be a point" {
+  expect parse_rupees(each("1.500", "0,900", "1,000,00,000")) is none
+}
+
 test "amounts are written in lakhs and crores" {
   expect rupees(5) == "₹0.05"
   expect rupees(99_900) == "₹999.00"
