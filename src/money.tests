@@ -16,6 +16,31 @@ test "a point isn't taken where it may mark thousands, nor a comma where it may 
   expect parse_rupees(each("1.500", "0,900", "1,000,00,000")) is none
 }
 
+// Puts a comma before each digit whose bit is set in `mask`, counting from the second.
+fn with_commas_at(digits: Str, mask: Int) -> Text {
+  var text = ""
+  for at, digit in digits.bytes {
+    if at > 0 and (mask >> (at - 1)) % 2 == 1 { text.push(',') }
+    text.push_char(Char(digit))
+  }
+
+  text
+}
+
+test "of all the ways to punctuate a number, only the usual ones are read" {
+  digits = each("1234567890", "0123456789")[..each(1..=10)]
+  number = digits.to_int() else panic("they're digits")
+  indian = rupees(number * 100).replace("₹", "").replace(".00", "")
+  for mask in 0..(1 << (digits.size - 1)) {
+    whole = with_commas_at(digits, mask)
+    is_usual = whole == digits or whole == indian or whole == number.with_commas()
+    for places in 0..=4 {
+      text = if places == 0 { whole } else { "{whole}.{"0".repeat(places)}" }
+      expect parse_rupees(text) == if is_usual and places <= 2 { number * 100 } else { none }
+    }
+  }
+}
+
 test "amounts are written in lakhs and crores" {
   expect rupees(5) == "₹0.05"
   expect rupees(99_900) == "₹999.00"
