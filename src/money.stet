@@ -20,15 +20,18 @@ fn is_whole_number(text: Str) -> Bool {
   if not groups.all(group => is_digits(group)) { return false }
   if groups.size < 2 { return true }
 
-  groups[0].size <= 3
-    and groups[1..].all(group => group.size is 2 | 3)
-    and groups[groups.size - 1].size == 3
+  (first, last) = (groups[0], groups[groups.size - 1])
+  if first.starts_with("0") or last.size != 3 { return false }
+
+  // The other groups have two digits in the Indian style, and three in the Western.
+  middle = groups[1..groups.size - 1]
+  [2, 3].any(width => first.size <= width and middle.all(group => group.size == width))
 }
 
 fn parse_hundredths(text: Str) -> Int? {
   (whole, fraction) = text.cut('.')
   if not is_whole_number(whole) { return none }
-  if fraction is some(digits) and not is_digits(digits) { return none }
+  if fraction is some(digits) and (digits.size > 2 or not is_digits(digits)) { return none }
 
   number = try Hundredths.read(text.replace(",", ""))
   number.units
@@ -43,7 +46,7 @@ pub fn parse_rupees(text: Str) -> Paise? {
 }
 
 pub fn not_an_amount(text: Str) -> Text {
-  "\"{text}\" isn't an amount in rupees and whole paise, such as 499 or ₹1,499.50, up to {rupees(max_paise)}"
+  "\"{text}\" isn't an amount in rupees with at most two decimals, such as 499 or ₹1,499.50, up to {rupees(max_paise)}"
 }
 
 // Reads a percentage such as "12.5%".
