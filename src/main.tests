@@ -168,6 +168,14 @@ test "a misspelled category gets a warning" with scenarios {
   })
 }
 
+test "groups doesn't call a product safe without warning of a misspelled offer" with scenarios {
+  with_tool(() => {
+    write_file("typo", "offer X\ndiscount 99%\ncategories tosy")
+    expect run_command("groups catalog sale typo --sku KITE").stdout
+      .contains("== Warnings: 2 ==\n  X names tosy, which has no products\n")
+  })
+}
+
 test "bad input gets a message and no report" with scenarios {
   with_tool(() => {
     write_file("bad", "offer X\ndiscount 5\nexcludes TENHT")
