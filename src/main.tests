@@ -1,6 +1,7 @@
 // These tests run the real main on a simulated machine.
 import tasks
 import server/scenarios { CommandResult, run_command, start_command, write_file }
+import ./model
 
 const settings = "sale 2027-10-10 to 2027-10-20\naccepts upi, card\nrounding down\n"
 const offers = """
@@ -173,6 +174,24 @@ test "groups doesn't call a product safe without warning of a misspelled offer" 
     write_file("typo", "offer X\ndiscount 99%\ncategories tosy")
     expect run_command("groups catalog sale typo --sku KITE").stdout
       .contains("== Warnings: 2 ==\n  X names tosy, which has no products\n")
+  })
+}
+
+test "every report warns of just the offers that nobody can get" (seed: u64) with scenarios {
+  world = model.random_world(seed)
+  with_tool(() => {
+    write_file("catalog", world.catalog_file())
+    write_file("rules", world.rule_file())
+    for command in ["check", "groups --sku p0"] {
+      for format in ["--all", "--json"] {
+        report = run_command("{command} catalog rules {format}").stdout
+        for id in 0..world.rules.size {
+          is_warned = report.contains("o{id} applies to no product")
+            or report.contains("o{id} wasn't checked")
+          expect is_warned == not world.items.any(item => world.stacks(item).has([id]))
+        }
+      }
+    }
   })
 }
 
