@@ -20,8 +20,10 @@ GADGET15 + CARD10 breaks the floor of 1 product:
   That's ₹300.90 below its floor of ₹11,800.00.
 ```
 
-- **`check`** covers the whole catalog. A *dangerous stack* breaks a floor in some order, and has no offer to spare. An *order-dependent pair* leaves two different prices, starting from a product's list price. It also warns of rules that have no effect, such as a misspelled category.
+- **`check`** covers the whole catalog. A *dangerous stack* breaks a floor in some order, and has no offer to spare. An *order-dependent pair* leaves two different prices, starting from a product's list price.
 - **`groups`** covers one product. It lists each group of offers that can apply together and that no other offer can join, with the most that it can take off.
+
+Both warn of a category that has no products, and of an offer that no purchase can have. Read those warnings, since an offer that's left out by a typing mistake makes a sale look safer than it is.
 
 A purchase is one unit of one product, on one day of the sale, with one payment method. Its offers may apply in any order, each to the price that the one before it left. NOTES.md has the questions to settle against your own checkout.
 

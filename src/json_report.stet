@@ -27,6 +27,7 @@ data SurveyReport is Json {
   rounding: Text,
   has_every_group: Bool,
   groups: List<GroupEntry>,
+  warnings: List<Text>,
 }
 
 data GroupEntry { max_discount_paise: Paise, is_exact: Bool, example: Example }
@@ -56,7 +57,7 @@ pub fn of_audit(audit: Audit) -> Text {
   json.encode(report) + "\n"
 }
 
-pub fn of_survey(sale: Sale, survey: Survey) -> Text {
+pub fn of_survey(sale: Sale, survey: Survey, warnings: [Text]) -> Text {
   groups = survey.groups.map(group => GroupEntry {
     max_discount_paise: survey.product.price - group.lowest_possible,
     is_exact: group.is_exact(),
@@ -68,6 +69,7 @@ pub fn of_survey(sale: Sale, survey: Survey) -> Text {
     rounding: sale.rounding.word,
     has_every_group: survey.has_every_group,
     groups,
+    warnings,
   }
 
   json.encode(report) + "\n"

@@ -4,11 +4,11 @@ import ./model
 
 test "the fields of a report on groups" {
   stacking = offers(["10%; team Toys"])
-  expect of_survey(stacking.sale, groups.survey(stacking, product("5", "4"), 100))
+  expect of_survey(stacking.sale, groups.survey(stacking, product("5", "4"), 100), [])
     == `{"verdict":"safe","rounding":"half-up","has_every_group":true,"groups":[`
       + `{"max_discount_paise":50,"is_exact":true,"example":{"sku":"P","date":"2027-10-10",`
       + `"payment":"upi","list_paise":500,"offers":[{"name":"o0","team":"Toys","discount_paise":50}],`
-      + `"paid_paise":450,"floor_paise":400}}]}`
+      + `"paid_paise":450,"floor_paise":400}}],"warnings":[]}`
       + "\n"
 }
 
@@ -54,7 +54,7 @@ test "the model accepts every example that's printed, and agrees with every verd
     expect report.dangerous_stacks.any(stack => stack.skus.has(entry.sku)) == not is_safe
 
     survey = groups.survey(stacking, products[index], limits.steps)
-    for group in json.decode<SurveyReport>(of_survey(stacking.sale, survey)).groups {
+    for group in json.decode<SurveyReport>(of_survey(stacking.sale, survey, [])).groups {
       expect_real(world, group.example)
     }
   }
@@ -66,7 +66,7 @@ test "a hurried report on groups claims no more than the model allows" (seed: u6
   lowest = world.lowest_prices(item)
   stacking = fixtures.stacking_of(world.rule_file())
   survey = groups.survey(stacking, fixtures.products_of(world.catalog_file())[0], steps)
-  report = json.decode<SurveyReport>(of_survey(stacking.sale, survey))
+  report = json.decode<SurveyReport>(of_survey(stacking.sale, survey, []))
   expect report.verdict == survey.verdict() and report.has_every_group == survey.has_every_group
   expect report.groups.size == survey.groups.size
   for group in report.groups {
@@ -79,7 +79,7 @@ test "a hurried report on groups claims no more than the model allows" (seed: u6
 test "a group whose search is cut short reports its bound, and not its example's discount" {
   stacking = offers(["10%", "20%", "30%", "50%"])
   survey = groups.survey(stacking, product("80", "20.13"), 40)
-  report = json.decode<SurveyReport>(of_survey(stacking.sale, survey))
+  report = json.decode<SurveyReport>(of_survey(stacking.sale, survey, []))
   [group] = report.groups else panic("there's one group")
   expect report.verdict == :undecided and not group.is_exact
   expect (group.max_discount_paise, group.example.paid_paise) == (5988, 2016)

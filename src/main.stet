@@ -13,6 +13,7 @@ import ./rule_files
 import ./source { Mistake, Source }
 import ./stacking { Stacking }
 import ./text_report
+import ./warnings
 
 const exit_trouble: u8 = 2
 
@@ -97,11 +98,12 @@ fn run_groups(stacking: Stacking, catalog_file: Source, sku: Str, options: Optio
 
   survey = groups.survey(stacking, product, options.steps)
   sale = stacking.sale
+  sale_warnings = warnings.find(sale, products)
   print(
     if options.json {
-      json_report.of_survey(sale, survey)
+      json_report.of_survey(sale, survey, sale_warnings)
     } else {
-      text_report.of_survey(sale, survey, options.all)
+      text_report.of_survey(sale, survey, sale_warnings, options.all)
     }
   )
   survey.verdict()

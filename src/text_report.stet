@@ -22,7 +22,7 @@ pub fn of_audit(audit: Audit, shows_all: Bool) -> Text {
     (edit to, pair) => add_pair(edit to, audit, pair),
   )
   add_unfinished(edit out, audit)
-  out.section("Warnings", audit.warnings, (edit to, warning) => to.line("  {warning}"))
+  add_warnings(edit out, audit.warnings)
   add_summary(edit out, audit)
   out.text
 }
@@ -85,6 +85,10 @@ fn add_products(edit out: Page, audit: Audit, title: Str, is_wanted: fn(Outcome)
   out.names(audit.skus(products))
 }
 
+fn add_warnings(edit out: Page, warnings: [Text]) {
+  out.section("Warnings", warnings, (edit to, warning) => to.line("  {warning}"))
+}
+
 fn add_summary(edit out: Page, audit: Audit) {
   offers = audit.sale.offers.size.with_noun("offer")
   products = audit.products.size.with_noun("product")
@@ -101,7 +105,7 @@ fn add_summary(edit out: Page, audit: Audit) {
   )
 }
 
-pub fn of_survey(sale: Sale, survey: Survey, shows_all: Bool) -> Text {
+pub fn of_survey(sale: Sale, survey: Survey, warnings: [Text], shows_all: Bool) -> Text {
   product = survey.product
   var out = Page(shows_all)
   out.section(
@@ -121,6 +125,7 @@ pub fn of_survey(sale: Sale, survey: Survey, shows_all: Bool) -> Text {
     out.line("  Raise --steps to look further.")
   }
 
+  add_warnings(edit out, warnings)
   finding = match survey.verdict() {
     :safe => "is safe"
     :breaks_floor => "can be sold below the floor"
