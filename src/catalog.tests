@@ -13,6 +13,10 @@ test "a spreadsheet's export is read, whatever its other columns" {
     == ("P1", "home/pans", 129_950, 90_000)
 }
 
+test "two other columns may have the same name" {
+  expect mistake_in("sku,Image,image,category,price,floor\nA,x,y,toys,5,4") == "no mistake"
+}
+
 test "a mistake is reported with its line" {
   expect mistake_in(header + "A,toys,5,4\nA,toys,6,4") == "c.csv:3: the sku A is already on line 2"
   expect mistake_in(header + "A,toys,5, ") == "c.csv:2: the floor is blank"
