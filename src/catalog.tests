@@ -1,3 +1,5 @@
+import random
+
 const header = "sku,category,price,floor\n"
 
 fn mistake_in(text: Str) -> Text {
@@ -15,6 +17,28 @@ test "a spreadsheet's export is read, whatever its other columns" {
 
 test "two other columns may have the same name" {
   expect mistake_in("sku,Image,image,category,price,floor\nA,x,y,toys,5,4") == "no mistake"
+}
+
+test "other columns change nothing, but a second price or floor is refused" (seed: u64) {
+  var rng = random.new(seed)
+  needed: List<(Text, Text)> = [("sku", "A"), ("category", "toys"), ("price", "5"), ("floor", "4")]
+  others: List<Text> = ["", "image", "Image ", "old price", "floors"]
+  var cells = copy needed
+  for _ in 0..rng.below(6) { cells.push((others[rng.below(others.size)], "1")) }
+
+  has_repeat = rng.below(4) == 0
+  if has_repeat {
+    cells.push((needed[rng.below(needed.size)].0.upper_ascii(), "1"))
+  }
+
+  rng.shuffle(edit cells)
+  text = cells.map(cell => cell.0).join(",") + "\n" + cells.map(cell => cell.1).join(",")
+  if has_repeat {
+    expect mistake_in(text) == "c.csv:1: two columns have the same name"
+  } else {
+    plain = Source { name: "c.csv", text: header + "A,toys,5,4" }
+    expect parse(Source { name: "c.csv", text }) == parse(plain)
+  }
 }
 
 test "a mistake is reported with its line" {
