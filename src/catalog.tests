@@ -47,7 +47,7 @@ test "a mistake is reported with its line" {
   expect mistake_in(header + "A,toys/,5,4") == `c.csv:2: "toys/" has a blank level`
   expect mistake_in(header + "A,toys,5.001,4")
     .starts_with(`c.csv:2: the price "5.001" isn't an amount`)
-  expect mistake_in(header + "A,toys,1,500,4").starts_with("c.csv:2: ")
+  expect mistake_in(header + each("A,toys,1,500,4", "A,toys,5")).starts_with("c.csv:2: ")
   expect mistake_in("sku,category,price\nA,toys,5") == "c.csv: there's no floor column"
   expect mistake_in(each("", header)) == "c.csv: there are no products"
 }
