@@ -35,7 +35,9 @@ pub fn check(stacking: Stacking, product: Product, limits: Limits) -> Outcome {
 
   // An unfinished search is always flagged, and never certifies the product.
   claim if result.stop is none {
-    Search.run returned _ and Budget.spend never failed OutOfSteps
+    Search.run returned _
+      and Budget.spend never failed OutOfSteps
+      and Search.record never failed TooManyStacks
   }
 
   claim if result.verdict() is :safe { Search.run returned _ and result.breaches.is_empty() }
@@ -89,6 +91,7 @@ fn Search.extend(edit self, chosen: [OfferId], candidates: [OfferId]) {
   spec product = old @product
   proved require keeps_to(product.floor, sale, product.price, chosen)
   claim if succeeds { Budget.spend never failed OutOfSteps }
+  claim if succeeds { Search.record never failed TooManyStacks }
   claim if succeeds and @breaches.is_empty() { is_clear(sale, product, chosen, candidates) }
 
   for at, id in candidates {
@@ -137,6 +140,9 @@ fn Search.record_essentials(edit self, breach: Order) {
 
 fn Search.record(edit self, breach: Order) {
   claim if succeeds { not @breaches.is_empty() }
+
+  // A full list can't drop a stack quietly.
+  claim if succeeds { @breaches.has(breach.offers.sorted()) }
 
   stack = breach.offers.sorted()
   if @breaches.has(stack) { return }
