@@ -65,6 +65,7 @@ fn group_by_stack(products: [Product], outcomes: [Outcome]) -> List<Danger> {
 }
 
 pub fn Audit.example(self, breach: Breach) -> Receipt {
+  claim result.is_example_of(@sale, @products[breach.product], breach.order.offers)
   claim result.total < result.purchase.product.floor
 
   example = receipt.example(@sale, @products[breach.product], breach.order.offers)

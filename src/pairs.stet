@@ -40,6 +40,8 @@ pub fn find(stacking: Stacking, products: [Product]) -> List<Pair> {
 
 // Returns one purchase in both orders, with the cheaper first.
 pub fn Gap.examples(self, sale: Sale, products: [Product]) -> (Receipt, Receipt) {
+  claim result.0.is_example_of(sale, products[@product], [@first, @second])
+  claim result.1.is_example_of(sale, products[@product], [@second, @first])
   claim result.0.total < result.1.total
 
   cheaper = receipt.example(sale, products[@product], [@first, @second])

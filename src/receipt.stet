@@ -41,6 +41,17 @@ spec fn follows(line: Line, price: Paise, rounding: Rounding) -> Bool {
     and line.price_after == price - line.amount_off
 }
 
+// Whether this is a purchase of the product in the sale, with just these offers in this order.
+pub spec fn Receipt.is_example_of(self, sale: Sale, product: Product, order: [OfferId]) -> Bool {
+  @rounding == sale.rounding
+    and @purchase.product == product
+    and checkout.is_in_sale(@purchase, sale)
+    and @lines.size == order.size
+    and every i in 0..order.size {
+      order[i] < sale.offers.size and @lines[i].offer == sale.offers[order[i]]
+    }
+}
+
 fn can_share(a: Offer, b: Offer) -> Bool {
   claim result == are_compatible(a, b)
 
@@ -50,11 +61,7 @@ fn can_share(a: Offer, b: Offer) -> Bool {
 // Applies the offers in the order given. Returns none if checkout would refuse any of them.
 pub fn ring_up(sale: Sale, purchase: Purchase, order: [OfferId]) -> Receipt? {
   claim if result is some(receipt) {
-    receipt.rounding == sale.rounding
-      and receipt.purchase == purchase
-      and checkout.is_in_sale(purchase, sale)
-      and receipt.lines.size == order.size
-      and every i in 0..order.size { receipt.lines[i].offer == sale.offers[order[i]] }
+    receipt.purchase == purchase and receipt.is_example_of(sale, purchase.product, order)
   }
 
   if not sale.allows(purchase) { return none }
@@ -77,6 +84,8 @@ pub fn ring_up(sale: Sale, purchase: Purchase, order: [OfferId]) -> Receipt? {
 
 // Returns an example of offers that a search has found to apply together.
 pub fn example(sale: Sale, product: Product, order: [OfferId]) -> Receipt {
+  claim result.is_example_of(sale, product, order)
+
   purchase = sale.earliest_purchase(product, order)
     else panic("a stack's offers share a day and a payment method")
 
