@@ -118,9 +118,9 @@ fn run(options: Options) -> Verdict {
 }
 
 fn main() -> u8 {
-  // Once the command line has been read, only the verdict "safe" exits with 0.
+  // Apart from --help, only the verdict "safe" exits with 0.
   claim if result == 0 {
-    not run called or run_check returned :safe or run_groups returned :safe
+    cli.report returned 0 or run_check returned :safe or run_groups returned :safe
   }
 
   options = cli.read<Options>("stackcheck") catch e { return cli.report(e) }
