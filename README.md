@@ -69,7 +69,7 @@ The proofs start from the offers and products as they've been read, and end at t
 **Proved**
 - If `check` or `groups` finds a product safe, no purchase of it costs less than its floor, on any day of the sale, with any payment method, and whatever the offers and their order. `check` exits with 0 only if that's so of every product, and `groups` only if it's so of the one that you name.
 - No order of a group's offers, or of some of them, takes off more than the most that `groups` works out for it, even if the steps ran out. If the list of groups is finished, each purchase's offers are all in one of them.
-- Each example purchase qualifies for all the offers that it names. It names none twice, and no two of which one excludes the other.
+- Each example purchase is on a day of the sale, by one of its payment methods, and qualifies for all the offers that it names. It names none twice, and no two of which one excludes the other.
 - Each discount in an example comes off the price that the one before it left. It's in whole paise under the sale's rounding, and is no more than its cap or that price.
 - A search that ran out of steps, or stopped at `--max-stacks`, is marked as unfinished, and `check` then gives neither that product nor the sale the verdict "safe". `groups` gives it only if it listed every group and each one's bound keeps to the floor.
 
@@ -80,7 +80,7 @@ The proofs start from the offers and products as they've been read, and end at t
 **Only tested**
 - That a safe product is found to be safe, and that the bounds are close enough to be of use. The proofs would allow a tool that never said "safe".
 - That each product listed under a dangerous stack, and not just its example, can be sold below the floor.
-- That the lists of dangerous stacks and of pairs are complete, that a dangerous stack has no offer to spare, and that no offer can join a group.
+- That the lists of dangerous stacks and of pairs are complete, that a dangerous stack has no offer to spare (unless the steps ran out), and that no offer can join a group.
 - Reading the files, which includes turning `group` lines into exclusions. Printing the findings, and the exit codes other than 0.
 - The searches are compared with a separate model, on random sales with prices up to the largest allowed. With up to seven offers, it tries every purchase and every order. With up to 150, of which up to sixteen suit the product, it works out the lowest price of every stack.
-- Size. One test has 200 offers and 100,000 products. On four cores, a random sale of 300 offers against that many took 4 seconds. With 1,000 offers it left about 1% of products undecided, and a hundred times the steps settled only half of those.
+- Size. One test has 200 offers and 100,000 products. On four cores, a random sale of 300 offers against that many took 4 seconds. With 1,000 offers it left about 1% of products undecided, and a hundred times the steps settled only half of those. `--steps` doesn't limit the search for pairs, which grows with the products times the square of the offers for each. If some 150 offers all stack on one product, `groups` needs more than its usual steps to list even one group.
