@@ -222,6 +222,62 @@ test "a product isn't left out of an offer by a difference that nobody can see" 
   })
 }
 
+// Has one toy, at ₹1,000 with a floor of ₹800, and the sale and these offers in r.offers.
+fn with_toy(rules: Str, scene: fn()) {
+  with_tool(() => {
+    write_file("c.csv", "sku,category,price,floor\nP,toys,1000,800\n")
+    write_file(
+      "r.offers",
+      "sale 2027-10-25 to 2027-10-31\naccepts upi, card\nrounding half-up\n" + rules,
+    )
+    scene()
+  })
+}
+
+test "a # doesn't merge two groups into one" with scenarios {
+  bank = each("bank#", "bank #")
+  with_toy("offer A\ndiscount 15%\ngroup {bank}1\noffer B\ndiscount 15%\ngroup {bank}2\n", () => {
+    expect run_command("{each("check", "groups --sku P")} c.csv r.offers")
+      == refusal("r.offers:6: put a name that has a # in quotes, or spaces around a comment's #")
+  })
+}
+
+test "a # can be in a quoted name, or start a comment" with scenarios {
+  rules = """
+    #note
+    offer A #
+      #another note
+    discount 15% # see #12
+    group "bank#1"
+    offer B
+    discount 15%\t#\tagreed
+    group "bank#2"
+
+    """
+
+  report = """
+    == Dangerous stacks: 1 ==
+
+    A + B breaks the floor of 1 product:
+      P
+      For example, P on 2027-10-25, paid by upi:
+        list price                     ₹1,000.00
+        A           15% off  -₹150.00    ₹850.00
+        B           15% off  -₹127.50    ₹722.50
+      That's ₹77.50 below its floor of ₹800.00.
+
+    Checked 2 offers against 1 product, rounding discounts half-up.
+        1  can be sold below the floor
+        0  undecided
+        0  safe
+
+    """
+
+  with_toy(rules, () => {
+    expect run_command("check c.csv r.offers") == CommandResult { exit_code: 1, stdout: report }
+  })
+}
+
 // Changes one byte of each file, or cuts the file short there.
 test "damaged input is refused or checked, with no panic or hang" (position: u16, new_byte: u8?) {
   sources = [settings + offers, products].map(text => {
