@@ -8,6 +8,30 @@ test "comments, blank lines and indentation are skipped" {
   expect (team.keyword, team.name(), team.place.line) == ("team", "Squad #1, Pune", 3)
 }
 
+fn clauses_in(text: Str) -> List<Clause> { read_all(Source { name: "r", text }) }
+
+test "after a rule, a # starts a comment if it stands apart, and is refused if not" {
+  rule = each("group bank", `group "bank#1"`, `group "a # b", "5"""`, "discount 5%")
+  ending = each("", "\n", "\r\n")
+  apart_before: List<Text> = [" ", "\t", "\u{a0} "]
+  apart_after: List<Text> = ["", " ", " 1", "\tsee #12", ` 5" wide`]
+  for before in apart_before + ["", "\u{a0}", " \u{a0}", " \u{200b}"] {
+    for after in apart_after + ["1", "1 # 2", "# 2", "\u{a0}", "\u{a0}1", `"`] {
+      text = "{rule}{before}#{after}{ending}"
+      if apart_before.has(before) and apart_after.has(after) {
+        expect clauses_in(text) == clauses_in(rule)
+      } else {
+        expect clauses_in(text) fails Mistake { .. }
+      }
+    }
+  }
+}
+
+test "with only white space before it, a # starts a comment whatever follows" {
+  indent = each("", " ", "\t", " \u{a0}", "\u{3000}", "\u{feff}")
+  expect clauses_in("{indent}#{each("", "note", "## Toys", "group bank#1", `5"`)}").is_empty()
+}
+
 test "a list is split at the commas outside quotes" {
   expect clause(`payments UPI ,"Card, HDFC"`).keys() == ["upi", "card, hdfc"]
   expect clause("except A / B, c").categories().map(each => each.describe()) == ["a/b", "c"]

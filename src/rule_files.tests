@@ -95,6 +95,22 @@ test "however its lines end, a file gives the same sale or is refused" (seed: u6
   }
 }
 
+test "no rule of any kind is cut short by a # that touches a word" (seed: u64) {
+  var rng = random.new(seed)
+  lines = model.random_world(seed).rule_file().lines().map(line => "{line}")
+  for index, line in lines {
+    at = 1 + rng.below(line.size)
+    var changed = copy lines
+    changed[index].insert(at, "#")
+    _ = parse([Source { name: "r", text: changed.join("\n") }]) catch e {
+      expect e.message.starts_with("r:{index + 1}: put a name that has a # in quotes")
+      continue
+    }
+
+    panic("this line was accepted: {changed[index]}")
+  }
+}
+
 // Writes each _ as a run of characters that looks like a space, and a different one each time.
 fn disguise(edit rng: random.Rng, text: Str) -> Text {
   spaces = " \t\u{a0}\u{2009}\u{202f}\u{3000}".char_list()
