@@ -7,7 +7,6 @@ The spec is a short brief, so these were decided here. Each should be compared w
 - **What is a purchase?** Here it's one unit of one product, on one day of the sale, with one payment method. Baskets aren't checked, and in one a cheap product could reach a minimum that it misses alone.
 - **In what order does checkout apply offers?** Here any order is possible, and each offer works on the price that the one before it left. A checkout that takes every percentage from the list price gives deeper discounts than those that are checked.
 - **Should a sale pass when some offers may have been left out?** Here it does. An offer with a misspelled category or the wrong year gets a warning, an empty rule file gets none, and the exit code can still be 0. Failing instead would stop a script from passing such a sale, but would also stop one whose catalog is only a sample.
-- **Should a `#` in the middle of a word start a comment?** Here it does. So without quotes, `group bank#1` and `group bank#2` are one group, whose offers aren't checked together, and there's no warning. Refusing it would also refuse `discount 5%# agreed`.
 - **Is a pair order-dependent if its order matters only after a third offer?** Here it isn't, though the floor search covers that. On ₹1,200, "₹100 off" and "10% up to ₹100" aren't reported, yet after "50% off" their order is worth ₹10.
 
 ## Rules that must always hold
@@ -17,6 +16,7 @@ The spec is a short brief, so these were decided here. Each should be compared w
 4. An unfinished search never certifies a product as safe, and is always flagged.
 5. If a product is called safe, no purchase of it costs less than its floor, whatever the offers and their order.
 6. No false alarms: a dangerous stack's example really is below the floor, and an order-dependent pair's example really has two prices.
+7. A `#` that touches a word, on a line with a rule, never silently cuts that rule short.
 
 ## Other rules
 - A price equal to the floor is safe. A list price below its floor is a dangerous stack of no offers.
@@ -28,5 +28,6 @@ The spec is a short brief, so these were decided here. Each should be compared w
 - In `groups`, listing the groups gets `--steps`, and their orders share as many again. So it and `check` can differ in what they leave undecided.
 - Names, categories and payment methods ignore case, invisible characters, and the kind and number of spaces between two words. A sku doesn't.
 - An unknown keyword, payment method or excluded name is refused. So are a repeated offer or sku, a repeat of one of the catalog's four columns, an offer or group called `all`, a group with an offer's name, and a catalog with no products.
+- After a rule, a no-break space beside a `#` doesn't count as a space, so the file is refused.
 - Lines end with LF or CR LF. In a rule file, any other line break within a line is refused, even in a comment.
 - An amount has at most two decimals and is at most ₹1 lakh crore. Its commas may be Indian or Western. A percentage has at most two decimals and is at most 100.

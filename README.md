@@ -61,7 +61,9 @@ An offer is a line `offer NAME`, and then any of these lines, once each. Only `d
 | `group bank-offers` | A purchase gets at most one offer from each group |
 | `excludes CARD10, coupons` or `excludes all` | Never with these offers or groups. It's enough for one side to say so |
 
-`#` starts a comment. Put a name in double quotes if it has a comma, a `#` or a quote, and double each quote inside it, as in `"tv/32"""`.
+The first `#` outside quotes on a line starts a comment if only white space comes before it, or if it has a space or tab before it and a space, a tab or the line's end after it. Otherwise the file is refused, as it is for `group bank#1`, `group bank #1` and `discount 5%# agreed`. This can't catch every slip: `group bank # 1` is still the group `bank`.
+
+Put a name in double quotes if it has a comma, a `#` or a quote, and double each quote inside it, as in `"tv/32"""`.
 
 ## How sure it is
 The proofs start from the offers and products as they've been read, and end at the findings and the exit code. src/checkout.stet says what they mean by qualifying, excluding and "safe", so that's the file to compare with your checkout.
@@ -81,6 +83,6 @@ The proofs start from the offers and products as they've been read, and end at t
 - That a safe product is found to be safe, and that the bounds are close enough to be of use. The proofs would allow a tool that never said "safe".
 - That each product listed under a dangerous stack, and not just its example, can be sold below the floor.
 - That the lists of dangerous stacks and of pairs are complete, that a dangerous stack has no offer to spare (unless the steps ran out), and that no offer can join a group.
-- Reading the files, which includes turning `group` lines into exclusions. Printing the findings, and the exit codes other than 0.
+- Reading the files, which includes telling a comment from a rule, and turning `group` lines into exclusions. Printing the findings, and the exit codes other than 0.
 - The searches are compared with a separate model, on random sales with prices up to the largest allowed. With up to seven offers, it tries every purchase and every order. With up to 150, of which up to sixteen suit the product, it works out the lowest price of every stack.
 - Size. One test has 200 offers and 100,000 products. On four cores, a random sale of 300 offers against that many took 4 seconds. With 1,000 offers it left about 1% of products undecided, and a hundred times the steps settled only half of those. `--steps` doesn't limit the search for pairs, which grows with the products times the square of the offers for each. If some 150 offers all stack on one product, `groups` needs more than its usual steps to list even one group.

@@ -8,6 +8,8 @@ import ./names
 import ./sale { Days }
 import ./source { Mistake, Place, Source }
 
+const gap = ascii_set(" \t")
+
 pub data Clause { keyword: Text, value: Text, place: Place }
 
 // Leaves out blank lines and comments.
@@ -19,7 +21,7 @@ pub fn read_all(file: Source) -> List<Clause> {
       fail place.mistake("there's a line break here that isn't LF or CR LF")
     }
 
-    text = unicode.trim(split_unquoted(line, '#')[0]).replace("\t", " ")
+    text = unicode.trim(without_comment(line, place)).replace("\t", " ")
     if text.count("\"") % 2 == 1 { fail place.mistake("a quote isn't closed") }
     if text.is_empty() { continue }
 
@@ -35,6 +37,18 @@ pub fn read_all(file: Source) -> List<Clause> {
 // is a rule of its own or the rest of a comment.
 fn is_line_break(char: Char) -> Bool {
   char is '\r' | '\u{b}' | '\u{c}' | '\u{85}' | '\u{2028}' | '\u{2029}'
+}
+
+// After a rule, a # that doesn't stand apart could be part of a name or the start of a comment, and
+// a wrong guess would change the rule.
+fn without_comment(line: Str, place: Place) -> Str {
+  rule = split_unquoted(line, '#')[0]
+  if rule.size == line.size or unicode.trim(rule).is_empty() { return rule }
+
+  comment = line[rule.size + 1..]
+  if gap.has(rule[rule.size - 1]) and (comment.is_empty() or gap.has(comment[0])) { return rule }
+
+  fail place.mistake("put a name that has a # in quotes, or spaces around a comment's #")
 }
 
 // Splits at each separator that's outside double quotes. The parts keep their quotes.
