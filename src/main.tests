@@ -278,6 +278,18 @@ test "a # can be in a quoted name, or start a comment" with scenarios {
   })
 }
 
+test "files with no rules are warned of, and then a sale with no offers" with scenarios {
+  with_toy("", () => {
+    write_file("z.offers", "# To follow\n\n")
+    write_file("a.offers", "")
+    expect run_command("check c.csv z.offers r.offers a.offers --json").stdout
+      == `{"verdict":"safe","rounding":"half-up","dangerous_stacks":[],"order_dependent_pairs":[],`
+        + `"products":[{"sku":"P","verdict":"safe"}],"warnings":["z.offers has no rules",`
+        + `"a.offers has no rules","the sale has no offers"]}`
+        + "\n"
+  })
+}
+
 // Changes one byte of each file, or cuts the file short there.
 test "damaged input is refused or checked, with no panic or hang" (position: u16, new_byte: u8?) {
   sources = [settings + offers, products].map(text => {
