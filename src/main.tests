@@ -1,4 +1,5 @@
 // These tests run the real main on a simulated machine.
+import json
 import tasks
 import server/scenarios { CommandResult, run_command, start_command, write_file }
 import ./model
@@ -287,6 +288,50 @@ test "files with no rules are warned of, and then a sale with no offers" with sc
         + `"products":[{"sku":"P","verdict":"safe"}],"warnings":["z.offers has no rules",`
         + `"a.offers has no rules","the sale has no offers"]}`
         + "\n"
+  })
+}
+
+type TeamFile = empty | blank | comments | sound | expired
+type TeamFiles = List<TeamFile> where it.size <= 4
+
+table TeamFile.text(self, offer: Str) -> Text {
+  :empty    | _ => ""
+  :blank    | _ => "\u{feff}\r\n \t\u{a0}\n"
+  :comments | _ => "#offer {offer}\n\n  # discount 30%"
+  :sound    | _ => "# Agreed.\noffer {offer}\ndiscount 1%"
+  :expired  | _ => "offer {offer}\ndiscount 30%\ndates 2026-10-26"
+}
+
+test "every report warns of just what's missing, in order" (teams: TeamFiles) with scenarios {
+  with_toy("", () => {
+    var paths = List<Text>(), of_files = List<Text>(), of_offers = List<Text>()
+    for at, team in teams {
+      path = "./{9 - at}.offers"
+      write_file(path, team.text("T{at}"))
+      paths.push(path)
+      match team {
+        :empty | :blank | :comments => of_files.push("{path} has no rules")
+        :expired => of_offers.push("T{at} wasn't checked, since its dates are outside the sale")
+        :sound => {}
+      }
+    }
+
+    var expected = copy of_files
+    if of_files.size == teams.size { expected.push("the sale has no offers") }
+    expected.append(of_offers)
+    paths.insert(paths.size / 2, "r.offers")
+    for command in ["check", "groups --sku P"] {
+      arguments = "{command} c.csv {paths.join(" ")}"
+      expect run_command("{arguments} --json").stdout
+        .ends_with(`"warnings":` + json.encode(expected) + "}\n")
+
+      report = run_command(arguments).stdout
+      if expected.is_empty() {
+        expect not report.contains("Warnings")
+      } else {
+        expect report.contains("== Warnings: {expected.size} ==\n  {expected.join("\n  ")}\n\n")
+      }
+    }
   })
 }
 
