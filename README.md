@@ -23,7 +23,7 @@ GADGET15 + CARD10 breaks the floor of 1 product:
 - **`check`** covers the whole catalog. A *dangerous stack* breaks a floor in some order, and has no offer to spare. An *order-dependent pair* leaves two different prices, starting from a product's list price.
 - **`groups`** covers one product. It lists each group of offers that can apply together and that no other offer can join, with the most that it can take off.
 
-Both warn of a category that has no products, and of an offer that no purchase can have. Read those warnings, since an offer that's left out by a typing mistake makes a sale look safer than it is.
+Both warn of each rule file that has no rules, then of a sale with no offers, and then of each category that has no products and each offer that no purchase can have. Read those warnings, since an offer that's left out by a typing mistake makes a sale look safer than it is.
 
 A purchase is one unit of one product, on one day of the sale, with one payment method. Its offers may apply in any order, each to the price that the one before it left. NOTES.md has the questions to settle against your own checkout.
 

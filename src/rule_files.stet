@@ -20,14 +20,19 @@ type Section { clauses: Map<Text, Clause> = Map() }
 data Draft { heading: Clause, body: Section }
 
 pub fn parse(files: [Source]) -> Sale {
-  var settings = Section {}, drafts = List<Draft>()
-  for file in files { drafts.append(read_drafts(file, edit settings)) }
+  var settings = Section {}, drafts = List<Draft>(), empty_files = List<Text>()
+  for file in files {
+    lines = clause.read_all(file)
+    if lines.is_empty() { empty_files.push(file.name) }
+    drafts.append(read_drafts(lines, edit settings))
+  }
 
   var sale = Sale {
     days: settings.required("sale", "2027-10-25 to 2027-11-03").days(),
     payments: settings.required("accepts", "upi, card, cash").keys(),
     rounding: settings.required("rounding", "half-up").rounding(),
     offers: [],
+    empty_files,
   }
 
   labels = collect_labels(drafts)
@@ -36,9 +41,9 @@ pub fn parse(files: [Source]) -> Sale {
   sale
 }
 
-fn read_drafts(file: Source, edit settings: Section) -> List<Draft> {
+fn read_drafts(lines: [Clause], edit settings: Section) -> List<Draft> {
   var drafts = List<Draft>()
-  for line in clause.read_all(file) {
+  for line in lines {
     if line.keyword == "offer" {
       drafts.push(Draft { heading: line, body: Section {} })
     } else if drafts.is_empty() {

@@ -23,7 +23,13 @@ pub data Offer {
   stands_alone: Bool = false,
 }
 
-pub data Sale { rounding: Rounding, days: Days, payments: List<Text>, offers: List<Offer> }
+pub data Sale {
+  rounding: Rounding,
+  days: Days,
+  payments: List<Text>,
+  offers: List<Offer>,
+  empty_files: List<Text> = [],  // The names of the rule files that had no rules.
+}
 
 // A position in a sale's offers.
 pub type OfferId = Size

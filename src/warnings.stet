@@ -1,10 +1,12 @@
-// Finds rules that are valid but have no effect. They may be typing mistakes, and an offer that's
-// left out by one makes a sale look safer than it is.
+// Finds signs that rules were lost: files that have none, and rules that are valid but have no
+// effect. An offer that's left out makes a sale look safer than it is.
 import ./catalog { Product }
 import ./sale { Sale }
 
 pub fn find(sale: Sale, products: [Product]) -> List<Text> {
-  var warnings = List<Text>()
+  var warnings = sale.empty_files.map(name => "{name} has no rules")
+  if sale.offers.is_empty() { warnings.push("the sale has no offers") }
+
   for offer in sale.offers {
     for category in offer.categories + offer.exceptions {
       if not products.any(product => category.covers(product.category)) {
