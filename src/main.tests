@@ -34,6 +34,15 @@ fn refusal(message: Str) -> CommandResult {
   CommandResult { exit_code: 2, stderr: "stackcheck: {message}\n" }
 }
 
+fn held_back(report: Str) -> CommandResult {
+  CommandResult {
+    exit_code: 4,
+    stdout: report,
+    stderr: "stackcheck: the report has warnings, so some rules may have been lost. "
+      + "If the catalog is only a sample, use --allow-warnings\n",
+  }
+}
+
 test "the whole report of check" with scenarios {
   report = """
     == Dangerous stacks: 1 ==
@@ -283,11 +292,12 @@ test "files with no rules are warned of, and then a sale with no offers" with sc
   with_toy("", () => {
     write_file("z.offers", "# To follow\n\n")
     write_file("a.offers", "")
-    expect run_command("check c.csv z.offers r.offers a.offers --json").stdout
-      == `{"verdict":"safe","rounding":"half-up","dangerous_stacks":[],"order_dependent_pairs":[],`
+    expect run_command("check c.csv z.offers r.offers a.offers --json") == held_back(
+      `{"verdict":"safe","rounding":"half-up","dangerous_stacks":[],"order_dependent_pairs":[],`
         + `"products":[{"sku":"P","verdict":"safe"}],"warnings":["z.offers has no rules",`
         + `"a.offers has no rules","the sale has no offers"]}`
         + "\n"
+    )
   })
 }
 
@@ -332,6 +342,63 @@ test "every report warns of just what's missing, in order" (teams: TeamFiles) wi
         expect report.contains("== Warnings: {expected.size} ==\n  {expected.join("\n  ")}\n\n")
       }
     }
+  })
+}
+
+test "a misspelled category doesn't pass" with scenarios {
+  report = """
+    == Warnings: 2 ==
+      A names tosy, which has no products
+      A applies to no product
+
+    Checked 1 offer against 1 product, rounding discounts half-up.
+        0  can be sold below the floor
+        0  undecided
+        1  safe
+
+    """
+
+  with_toy("offer A\ndiscount 30%\ncategories tosy\n", () => {
+    expect run_command("check c.csv r.offers") == held_back(report)
+  })
+}
+
+test "last year's dates don't pass" with scenarios {
+  with_toy("offer A\ndiscount 10%\noffer OLD\ndiscount 30%\ndates 2026-10-26\n", () => {
+    expect run_command("groups c.csv r.offers --sku P --json") == held_back(
+      `{"verdict":"safe","rounding":"half-up","has_every_group":true,"groups":[`
+        + `{"max_discount_paise":10000,"is_exact":true,"example":{"sku":"P","date":"2027-10-25",`
+        + `"payment":"upi","list_paise":100000,"offers":[{"name":"A","discount_paise":10000}],`
+        + `"paid_paise":90000,"floor_paise":80000}}],`
+        + `"warnings":["OLD wasn't checked, since its dates are outside the sale"]}`
+        + "\n"
+    )
+  })
+}
+
+test "a broken floor outranks a warning" with scenarios {
+  report = """
+    == Dangerous stacks: 1 ==
+
+    A breaks the floor of 1 product:
+      P
+      For example, P on 2027-10-25, paid by upi:
+        list price                     ₹1,000.00
+        A           30% off  -₹300.00    ₹700.00
+      That's ₹100.00 below its floor of ₹800.00.
+
+    == Warnings: 1 ==
+      OLD wasn't checked, since its dates are outside the sale
+
+    Checked 2 offers against 1 product, rounding discounts half-up.
+        1  can be sold below the floor
+        0  undecided
+        0  safe
+
+    """
+
+  with_toy("offer A\ndiscount 30%\noffer OLD\ndiscount 30%\ndates 2026-10-26\n", () => {
+    expect run_command("check c.csv r.offers") == CommandResult { exit_code: 1, stdout: report }
   })
 }
 
