@@ -33,6 +33,7 @@ pub data Breach { product: Size, order: Order, shortfall: Paise }
 pub fn run(stacking: Stacking, take products: List<Product>, limits: Limits) -> Audit {
   // No product is left out of the verdict on the sale.
   claim result.products == old products and result.sale == stacking.sale
+  claim result.warnings.is_empty() == warnings.nothing_is_lost(stacking.sale, result.products)
   claim every index, product in result.products {
     result.outcomes[index] == floors.check(stacking, product, limits)
   }

@@ -68,7 +68,9 @@ fn print(report: Str) {
 fn run_check(stacking: Stacking, catalog_file: Source, check: Check, options: Options) -> Verdict {
   claim if succeeds and exit_code(result) == 0 {
     any catalog.parse(file) returned products {
-      file == catalog_file and every product in products { is_safe(stacking.sale, product) }
+      file == catalog_file
+        and warnings.nothing_is_lost(stacking.sale, products)
+        and every product in products { is_safe(stacking.sale, product) }
     }
   }
 
@@ -88,6 +90,7 @@ fn run_groups(stacking: Stacking, catalog_file: Source, sku: Str, options: Optio
   claim if succeeds and exit_code(result) == 0 {
     any catalog.parse(file) returned products {
       file == catalog_file
+        and warnings.nothing_is_lost(stacking.sale, products)
         and any product in products { product.sku == sku and is_safe(stacking.sale, product) }
     }
   }

@@ -1,9 +1,29 @@
 // Finds signs that rules were lost: files that have none, and rules that are valid but have no
 // effect. An offer that's left out makes a sale look safer than it is.
 import ./catalog { Product }
-import ./sale { Sale }
+import ./checkout { is_for }
+import ./sale { Offer, Sale }
+
+// Every file brought some rules, there's an offer, and each offer had a part in the check.
+pub spec fn nothing_is_lost(sale: Sale, products: [Product]) -> Bool {
+  sale.empty_files.size == 0
+    and sale.offers.size > 0
+    and every offer in sale.offers { is_in_play(offer, sale, products) }
+}
+
+// The offer runs during the sale and is for some product, and each category that it names has one.
+spec fn is_in_play(offer: Offer, sale: Sale, products: [Product]) -> Bool {
+  offer.days.first <= sale.days.last
+    and sale.days.first <= offer.days.last
+    and (any product in products { is_for(offer, product) })
+    and every category in offer.categories + offer.exceptions {
+      any product in products { category.levels.is_prefix_of(product.category.levels) }
+    }
+}
 
 pub fn find(sale: Sale, products: [Product]) -> List<Text> {
+  claim result.is_empty() == nothing_is_lost(sale, products)
+
   var warnings = sale.empty_files.map(name => "{name} has no rules")
   if sale.offers.is_empty() { warnings.push("the sale has no offers") }
 
