@@ -6,7 +6,6 @@ The spec is a short brief, so these were decided here. Each should be compared w
 - **What is a minimum price tested against?** Here it's the list price. A checkout that tests the price after earlier discounts allows fewer stacks, so "safe" still holds there, but an example may not.
 - **What is a purchase?** Here it's one unit of one product, on one day of the sale, with one payment method. Baskets aren't checked, and in one a cheap product could reach a minimum that it misses alone.
 - **In what order does checkout apply offers?** Here any order is possible, and each offer works on the price that the one before it left. A checkout that takes every percentage from the list price gives deeper discounts than those that are checked.
-- **Should a sale pass when some offers may have been left out?** Here it does. An offer with a misspelled category or the wrong year gets a warning, as does an empty rule file, and the exit code can still be 0. Failing instead would stop a script from passing such a sale, but would also stop one whose catalog is only a sample.
 - **Is a pair order-dependent if its order matters only after a third offer?** Here it isn't, though the floor search covers that. On ₹1,200, "₹100 off" and "10% up to ₹100" aren't reported, yet after "50% off" their order is worth ₹10.
 
 ## Rules that must always hold
@@ -17,12 +16,14 @@ The spec is a short brief, so these were decided here. Each should be compared w
 5. If a product is called safe, no purchase of it costs less than its floor, whatever the offers and their order.
 6. No false alarms: a dangerous stack's example really is below the floor, and an order-dependent pair's example really has two prices.
 7. A `#` that touches a word, on a line with a rule, never silently cuts that rule short.
+8. Without `--allow-warnings`, a check that exits with 0 has no warnings. With or without it, every product that it checked is safe.
 
 ## Other rules
 - A price equal to the floor is safe. A list price below its floor is a dangerous stack of no offers.
 - Only the days of the sale are checked, even for an offer that runs longer.
 - A pair counts even if rounding is its only difference.
 - A rule file has no rules if it holds only blank lines and comments. One that only declares the sale gets no warning. Empty files are warned of in command-line order, under the names that they were given there.
+- `groups` warns about the whole sale and catalog, so it can exit with 4 for an offer that isn't for its product.
 - Pairs don't change the exit code.
 - `check` lists first the stacks that affect the most products. Its example is the deepest breach that it came across, which needn't be the cheapest order. `groups` looks for that.
 - If the steps run out just after a product's first breach is found, that stack is still reported, and may have offers to spare.

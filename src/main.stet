@@ -16,17 +16,20 @@ import ./text_report
 import ./warnings
 
 const exit_trouble: u8 = 2
+const exit_warned: u8 = 4
 
-table exit_code(verdict: Verdict) -> u8 {
-  :safe         => 0
-  :breaks_floor => 1
-  :undecided    => 3
+table exit_code(verdict: Verdict, has_warnings: Bool, allows_warnings: Bool) -> u8 {
+  :breaks_floor | _    | _     => 1
+  :undecided    | _    | _     => 3
+  :safe         | true | false => exit_warned
+  :safe         | _    | _     => 0
 }
 
 // Finds the offers that stack too far.
 data Options {
   json: Bool,                // print the whole report as JSON
   all: Bool,                 // show long lists in full
+  allow_warnings: Bool,      // exit with 0 despite warnings, if the catalog is only a sample
   steps: Steps = 1_000_000,  // give up on a product after N steps of searching
   command: Command,
 }
@@ -65,11 +68,12 @@ fn print(report: Str) {
   }
 }
 
-fn run_check(stacking: Stacking, catalog_file: Source, check: Check, options: Options) -> Verdict {
-  claim if succeeds and exit_code(result) == 0 {
+fn run_check(stacking: Stacking, catalog_file: Source, check: Check, options: Options) -> u8 {
+  claim if succeeds and result == 0 { audit.Audit.verdict returned :safe }
+  claim if succeeds and result == 0 {
     any catalog.parse(file) returned products {
       file == catalog_file
-        and warnings.nothing_is_lost(stacking.sale, products)
+        and (options.allow_warnings or warnings.nothing_is_lost(stacking.sale, products))
         and every product in products { is_safe(stacking.sale, product) }
     }
   }
@@ -83,14 +87,15 @@ fn run_check(stacking: Stacking, catalog_file: Source, check: Check, options: Op
       text_report.of_audit(found, options.all)
     }
   )
-  found.verdict()
+  exit_code(found.verdict(), not found.warnings.is_empty(), options.allow_warnings)
 }
 
-fn run_groups(stacking: Stacking, catalog_file: Source, sku: Str, options: Options) -> Verdict {
-  claim if succeeds and exit_code(result) == 0 {
+fn run_groups(stacking: Stacking, catalog_file: Source, sku: Str, options: Options) -> u8 {
+  claim if succeeds and result == 0 { groups.Survey.verdict returned :safe }
+  claim if succeeds and result == 0 {
     any catalog.parse(file) returned products {
       file == catalog_file
-        and warnings.nothing_is_lost(stacking.sale, products)
+        and (options.allow_warnings or warnings.nothing_is_lost(stacking.sale, products))
         and any product in products { product.sku == sku and is_safe(stacking.sale, product) }
     }
   }
@@ -109,10 +114,10 @@ fn run_groups(stacking: Stacking, catalog_file: Source, sku: Str, options: Optio
       text_report.of_survey(sale, survey, sale_warnings, options.all)
     }
   )
-  survey.verdict()
+  exit_code(survey.verdict(), not sale_warnings.is_empty(), options.allow_warnings)
 }
 
-fn run(options: Options) -> Verdict {
+fn run(options: Options) -> u8 {
   match options.command {
     :check(file, rules, check) => run_check(read_rules(rules), read_source(file), check, options)
     :groups(file, rules, which) =>
@@ -121,13 +126,21 @@ fn run(options: Options) -> Verdict {
 }
 
 fn main() -> u8 {
-  // Apart from --help, only the verdict "safe" exits with 0.
+  // Apart from --help, only a command that passes under the user's own options exits with 0.
   claim if result == 0 {
-    cli.report returned 0 or run_check returned :safe or run_groups returned :safe
+    cli.report returned 0 or any cli.read<Options> returned given {
+      run_check(options: given) returned 0 or run_groups(options: given) returned 0
+    }
   }
 
   options = cli.read<Options>("stackcheck") catch e { return cli.report(e) }
-  exit_code(run(options)) catch mistake {
-    io.report(exit_trouble, "stackcheck: {system.unquoted_line(mistake.message)}")
+  code = run(options) catch mistake {
+    return io.report(exit_trouble, "stackcheck: {system.unquoted_line(mistake.message)}")
   }
+
+  if code == exit_warned {
+    Log.line("stackcheck: the warnings may mean lost rules. Mend them, or use --allow-warnings")
+  }
+
+  code
 }

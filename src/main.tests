@@ -38,8 +38,7 @@ fn held_back(report: Str) -> CommandResult {
   CommandResult {
     exit_code: 4,
     stdout: report,
-    stderr: "stackcheck: the report has warnings, so some rules may have been lost. "
-      + "If the catalog is only a sample, use --allow-warnings\n",
+    stderr: "stackcheck: the warnings may mean lost rules. Mend them, or use --allow-warnings\n",
   }
 }
 
@@ -399,6 +398,46 @@ test "a broken floor outranks a warning" with scenarios {
 
   with_toy("offer A\ndiscount 30%\noffer OLD\ndiscount 30%\ndates 2026-10-26\n", () => {
     expect run_command("check c.csv r.offers") == CommandResult { exit_code: 1, stdout: report }
+  })
+}
+
+test "--allow-warnings passes a sale, and hides none of its warnings" with scenarios {
+  report = """
+    == Warnings: 3 ==
+      teams/toys.offers has no rules
+      A names tosy, which has no products
+      A applies to no product
+
+    Checked 1 offer against 1 product, rounding discounts half-up.
+        0  can be sold below the floor
+        0  undecided
+        1  safe
+
+    """
+
+  with_toy("offer A\ndiscount 30%\ncategories tosy\n", () => {
+    write_file("teams/toys.offers", "")
+    expect run_command("check c.csv r.offers teams/toys.offers --allow-warnings")
+      == CommandResult { stdout: report }
+  })
+}
+
+test "a warning only turns 0 into 4, and --allow-warnings only turns it back" with scenarios {
+  (discount, limit, code) =
+    each(("10%", "", 0), ("30%", "", 1), ("ten", "", 2), ("10%", "--steps 0", 3))
+
+  with_toy("offer A\ndiscount {discount}\n", () => {
+    write_file("empty", "")
+    for command in ["check", "check --json", "groups --sku P", "groups --sku P --json"] {
+      sound = "{command} c.csv r.offers {limit}"
+      plain = run_command(sound)
+      expect plain.exit_code == code and run_command("{sound} --allow-warnings") == plain
+
+      allowed = run_command("{sound} empty --allow-warnings")
+      expect allowed.exit_code == code and allowed.stderr == plain.stderr
+      expect run_command("{sound} empty")
+        == if code == 0 { held_back(allowed.stdout) } else { allowed }
+    }
   })
 }
 

@@ -31,6 +31,12 @@ printf 'sku,category,price,floor\nKITE,toys,1000,800\n' > catalog
 expect_exit 0 "$PROGRAM" check catalog rules
 expect_text out 'FLAT, then TENTH  ₹810.00'
 
+: > empty
+expect_exit 4 "$PROGRAM" check catalog rules empty
+expect_text out 'empty has no rules'
+expect_text err --allow-warnings
+expect_exit 0 "$PROGRAM" check catalog rules empty --allow-warnings
+
 printf 'BALL,toys,1000,800.01\n' >> catalog
 expect_exit 1 "$PROGRAM" check catalog rules
 expect_text out 'TENTH + FLAT breaks the floor of 1 product'
