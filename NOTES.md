@@ -1,12 +1,7 @@
 # Notes
 
 ## Open questions
-The spec is a short brief, so these were decided here. Each should be compared with the real checkout.
-
-- **What is a minimum price tested against?** Here it's the list price. A checkout that tests the price after earlier discounts allows fewer stacks, so "safe" still holds there, but an example may not.
-- **What is a purchase?** Here it's one unit of one product, on one day of the sale, with one payment method. Baskets aren't checked, and in one a cheap product could reach a minimum that it misses alone.
-- **In what order does checkout apply offers?** Here any order is possible, and each offer works on the price that the one before it left. A checkout that takes every percentage from the list price gives deeper discounts than those that are checked.
-- **Is a pair order-dependent if its order matters only after a third offer?** Here it isn't, though the floor search covers that. On ₹1,200, "₹100 off" and "10% up to ₹100" aren't reported, yet after "50% off" their order is worth ₹10.
+None.
 
 ## Rules that must always hold
 1. Every example purchase qualifies for all the offers that it names.
@@ -19,6 +14,10 @@ The spec is a short brief, so these were decided here. Each should be compared w
 8. Without `--allow-warnings`, a check that exits with 0 has no warnings. With or without it, every product that it checked is safe.
 
 ## Other rules
+- A minimum is tested against the list price, and not the price after earlier discounts.
+- A purchase is one unit of one product, on one day of the sale, with one payment method.
+- Offers apply in any order, each to the price that the one before it left.
+- A pair is order-dependent only if its two orders differ when starting from the list price. So on ₹1,200, "₹100 off" and "10% up to ₹100" aren't reported, though after "50% off" their order is worth ₹10. The floor search does try those orders.
 - A price equal to the floor is safe. A list price below its floor is a dangerous stack of no offers.
 - Only the days of the sale are checked, even for an offer that runs longer.
 - A pair counts even if rounding is its only difference.

@@ -25,7 +25,11 @@ GADGET15 + CARD10 breaks the floor of 1 product:
 
 Both warn of each rule file that has no rules, then of a sale with no offers, and then of each category that has no products and each offer that no purchase can have. An offer that's left out makes a sale look safer than it is, so a warning stops a run from exiting with 0, even if the report says "safe".
 
-A purchase is one unit of one product, on one day of the sale, with one payment method. Its offers may apply in any order, each to the price that the one before it left. NOTES.md has the questions to settle against your own checkout.
+A purchase is one unit of one product, on one day of the sale, with one payment method. Its offers may apply in any order, each to the price that the one before it left. A minimum is tested against the list price.
+
+**"Safe" doesn't cover:**
+- **A basket that reaches a minimum.** A ₹600 product is never checked against "₹200 off, minimum ₹999", though two of them would reach it.
+- **A checkout that takes every percentage from the list price.** Two offers of 20% on ₹1,000 leave ₹640 here, and would leave ₹600 there.
 
 | Option | What it does |
 |-|-|
