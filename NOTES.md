@@ -12,6 +12,11 @@ None.
 6. No false alarms: a dangerous stack's example really is below the floor, and an order-dependent pair's example really has two prices.
 7. A `#` that touches a word, on a line with a rule, never silently cuts that rule short.
 8. Without `--allow-warnings`, a check that exits with 0 has no warnings. With or without it, every product that it checked is safe.
+9. With a plan in force, no product can be sold below its floor, unless its list price or promised offers alone do that.
+10. A promised offer is never withheld. Giving back any one offer that's withheld for `floor` lets its product be sold below the floor.
+11. A withheld offer never appears in that product's stacks, pairs or groups.
+12. A plan keeps every row that it was given for a product in the catalog, and takes nothing more from a product that `check` calls safe.
+13. The file that `plan --csv` prints reads back as the same plan, whatever the names.
 
 ## Other rules
 - A minimum is tested against the list price, and not the price after earlier discounts.
@@ -27,6 +32,11 @@ None.
 - `check` lists first the stacks that affect the most products. Its example is the deepest breach that it came across, which needn't be the cheapest order. `groups` looks for that.
 - If the steps run out just after a product's first breach is found, that stack is still reported, and may have offers to spare.
 - In `groups`, listing the groups gets `--steps`, and their orders share as many again. So it and `check` can differ in what they leave undecided.
+- Priority 9 is the highest. `promised` ignores case.
+- If `plan` finds that a product's list price or promised offers break its floor, all its other offers are withheld for `floor`.
+- If `plan` keeps any offer that isn't promised, `check` with the same `--steps` calls that product safe.
+- A row of `--withhold` may name an offer that its product can't have. It changes nothing, and `plan` keeps it as `given`.
+- A `--withhold` file is refused if it's empty, lacks one of its two columns or repeats one, or has a blank sku or offer. A group's name is an unknown offer. An unknown or promised offer is refused even in a row whose sku is unknown.
 - Names, categories and payment methods ignore case, invisible characters, and the kind and number of spaces between two words. A sku doesn't.
 - An unknown keyword, payment method or excluded name is refused. So are a repeated offer or sku, a repeat of one of the catalog's four columns, an offer or group called `all`, a group with an offer's name, and a catalog with no products.
 - After a rule, a no-break space beside a `#` doesn't count as a space, so the file is refused.
