@@ -5,7 +5,7 @@ import ./category { Category }
 import ./discount { Discount, Rounding }
 import ./money { Paise }
 import ./names
-import ./sale { Days }
+import ./sale { Days, Priority, Rank }
 import ./source { Mistake, Place, Source }
 
 const gap = ascii_set(" \t")
@@ -107,6 +107,15 @@ pub fn Clause.categories(self) -> List<Category> {
 pub fn Clause.rounding(self) -> Rounding {
   Rounding.all.first_where(rounding => @value.equals_no_case_ascii(rounding.word))
     else fail @mistake("the rounding must be down, up, half-up or half-even")
+}
+
+pub fn Clause.priority(self) -> Priority {
+  if @value.equals_no_case_ascii("promised") { return :promised }
+  if @value.parse_digits(10) is some(number) and Rank.of(number) is some(rank) {
+    return :ranked(rank)
+  }
+
+  fail @mistake("the priority must be a whole number from 1 to 9, or promised")
 }
 
 pub fn Clause.amount(self) -> Paise { @read_amount(@value) }

@@ -441,6 +441,16 @@ test "a warning only turns 0 into 4, and --allow-warnings only turns it back" wi
   })
 }
 
+test "priorities don't change what check and groups find" with scenarios {
+  with_tool(() => {
+    ranked = offers.replace("team Toys", "team Toys\npriority promised") + "\npriority 9"
+    write_file("ranked", ranked)
+    command = each("check", "groups --sku KITE")
+    expect run_command("{command} catalog sale ranked")
+      == run_command("{command} catalog sale offers")
+  })
+}
+
 // Changes one byte of each file, or cuts the file short there.
 test "damaged input is refused or checked, with no panic or hang" (position: u16, new_byte: u8?) {
   sources = [settings + offers, products].map(text => {

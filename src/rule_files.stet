@@ -7,7 +7,8 @@ import ./source { Mistake, Place, Source }
 const sale_keywords: List<Text> = ["sale", "accepts", "rounding"]
 
 const offer_keywords: List<Text> = [
-  "team", "discount", "categories", "except", "minimum", "dates", "payments", "group", "excludes",
+  "team", "priority", "discount", "categories", "except", "minimum", "dates", "payments", "group",
+  "excludes",
 ]
 
 // In `excludes`, this stands for every other offer.
@@ -120,6 +121,7 @@ fn Draft.to_offer(self, sale: Sale, labels: Set<Text>) -> Offer {
   }
 
   if clauses.get("team") is some(line) { offer.team = line.name() }
+  if clauses.get("priority") is some(line) { offer.priority = line.priority() }
   if clauses.get("categories") is some(line) { offer.categories = line.categories() }
   if clauses.get("except") is some(line) { offer.exceptions = line.categories() }
   if clauses.get("minimum") is some(line) { offer.minimum = line.amount() }

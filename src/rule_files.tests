@@ -41,6 +41,24 @@ test "an offer with no conditions lasts the whole sale, with any payment" {
   expect parsed.offers[0].days == parsed.days and parsed.offers[0].payments == ["upi", "card"]
 }
 
+fn priority_of(line: Str) -> sale.Priority {
+  parse_offers("offer A\ndiscount 5\n{line}").offers[0].priority
+}
+
+test "a priority is from 1 to 9 or promised, and is 5 if it's left out" {
+  for rank in 1..=9 { expect priority_of("priority {rank}") == :ranked(rank) }
+  expect priority_of("priority {each("promised", "Promised")}") == :promised
+  expect priority_of("") == :ranked(5)
+}
+
+test "any other priority is refused, and so is a second one" {
+  a = "offer A\ndiscount 5\n"
+  value = each("0", "10", "-1", "+5", "5.0", "1, 2", "high", "promise", "99999999999999999999")
+  expect mistake_in(a + "priority {value}")
+    == "team:3: the priority must be a whole number from 1 to 9, or promised"
+  expect mistake_in(a + "priority 1\npriority 1") == "team:4: priority is already given at team:3"
+}
+
 fn are_exclusive(in_a: Str, in_b: Str) -> Bool {
   offers = parse_offers("offer A\ndiscount 5\n{in_a}\noffer B\ndiscount 5\n{in_b}").offers
   sale.are_exclusive(offers[0], offers[1])

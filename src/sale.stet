@@ -9,6 +9,10 @@ import ./money { Paise }
 // Both ends are included.
 pub data Days { first: Date, last: Date }
 
+// A plan keeps the offers of the highest rank first, and never withholds a promised one.
+pub type Priority = ranked(Rank) | promised
+pub type Rank = Int where 1 <= it <= 9
+
 pub data Offer {
   name: Text,
   team: Text? = none,
@@ -21,6 +25,7 @@ pub data Offer {
   labels: List<Text> = [],    // What others can exclude it by: its name and its groups.
   excludes: List<Text> = [],  // Labels, which include its own groups.
   stands_alone: Bool = false,
+  priority: Priority = :ranked(5),
 }
 
 pub data Sale {
