@@ -1,11 +1,18 @@
 // The products on sale, which are read from a CSV file.
+import bitset { BitSet }
 import ./category { Category }
 import ./money { Paise }
 import ./sheet { Row }
 import ./source { Mistake, Source }
 
 // The seller is paid too little if a purchase costs less than `floor`.
-pub data Product { sku: Text, category: Category, price: Paise, floor: Paise }
+pub data Product {
+  sku: Text,
+  category: Category,
+  price: Paise,
+  floor: Paise,
+  withheld: BitSet = BitSet.new(),  // The positions of the offers that no purchase of it gets.
+}
 
 const columns: List<Text> = ["sku", "category", "price", "floor"]
 

@@ -40,7 +40,9 @@ pub spec fn accepts(sale: Sale, purchase: Purchase, order: [OfferId]) -> Bool {
   is_in_sale(purchase, sale)
     and order.all_distinct(id => id)
     and (every id in order {
-      id < sale.offers.size and qualifies(purchase, sale.offers[id])
+      id < sale.offers.size
+        and qualifies(purchase, sale.offers[id])
+        and not purchase.product.withheld.has(id)
     })
     and every a in order {
       every b in order { a == b or not excludes(sale.offers[a], sale.offers[b]) }

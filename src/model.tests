@@ -26,7 +26,7 @@ pub data Rule {
   is_alone: Bool,
 }
 
-pub data Item { path: Text, price: Int, floor: Int }
+pub data Item { path: Text, price: Int, floor: Int, withheld: List<Int> = [] }
 pub data World { rounding: Text, rules: List<Rule>, items: List<Item> }
 
 fn pick<T: Copy>(edit rng: random.Rng, choices: [T]) -> T { choices[rng.below(choices.size)] }
@@ -116,6 +116,14 @@ fn world_of(edit rng: random.Rng, rule_count: Int) -> World {
   world
 }
 
+// Withholds about a third of the offers from each item, whether or not they're for it.
+pub fn World.withhold_some(edit self, seed: u64) {
+  var rng = random.new(~seed)
+  for edit item in @items {
+    item.withheld = ids(@rules.size).filter(_ => rng.below(3) == 0)
+  }
+}
+
 fn written(paise: Int) -> Text { "{paise / 100}.{(paise % 100).zero_pad(2)}" }
 
 fn list_line(keyword: Str, names: [Text]) -> Text {
@@ -167,6 +175,7 @@ pub fn World.accepts(self, item: Item, day: Int, payment: Str, stack: [Int]) -> 
   if not (2 <= day <= 4) { return false }
   for at, id in stack {
     rule = @rules[id]
+    if item.withheld.has(id) { return false }
     if item.price < rule.minimum or not rule.payments.has(payment) { return false }
     if day < rule.first_day or day > rule.last_day { return false }
     if rule.only.size > 0 and not rule.only.any(path => is_inside(item.path, path)) { return false }

@@ -41,14 +41,17 @@ spec fn follows(line: Line, price: Paise, rounding: Rounding) -> Bool {
     and line.price_after == price - line.amount_off
 }
 
-// Whether this is a purchase of the product in the sale, with just these offers in this order.
+// Whether this is a purchase of the product in the sale, with just these offers in this order,
+// none of which is withheld from it.
 pub spec fn Receipt.is_example_of(self, sale: Sale, product: Product, order: [OfferId]) -> Bool {
   @rounding == sale.rounding
     and @purchase.product == product
     and checkout.is_in_sale(@purchase, sale)
     and @lines.size == order.size
     and every i in 0..order.size {
-      order[i] < sale.offers.size and @lines[i].offer == sale.offers[order[i]]
+      order[i] < sale.offers.size
+        and @lines[i].offer == sale.offers[order[i]]
+        and not product.withheld.has(order[i])
     }
 }
 
@@ -71,7 +74,7 @@ pub fn ring_up(sale: Sale, purchase: Purchase, order: [OfferId]) -> Receipt? {
     invariant total == price_before(purchase, lines, lines.size)
 
     offer = sale.offers[id]
-    if not purchase.qualifies_for(offer) { return none }
+    if not purchase.qualifies_for(offer) or purchase.product.withheld.has(id) { return none }
     if not lines.all(line => can_share(line.offer, offer)) { return none }
 
     amount_off = offer.discount.amount_off(total, sale.rounding)

@@ -1,3 +1,4 @@
+import bitset { BitSet }
 import time { Date }
 import ./category { Category }
 import ./sale { Days }
@@ -48,6 +49,14 @@ test "exclusive offers are refused in either order, and so is a repeat" {
   purchase = Purchase { product: phone(), date: day(15), payment: "card" }
   expect ring_up(sale, purchase, [1]) is not none
   expect ring_up(sale, purchase, each([0, 1], [1, 0], [0, 0])) is none
+}
+
+test "a withheld offer is refused, and the others aren't" {
+  sale = sale_of([plain("a"), plain("b")])
+  product = Product { ..phone(), withheld: BitSet.of([0]) }
+  purchase = Purchase { product, date: day(15), payment: "card" }
+  expect ring_up(sale, purchase, [1]) is not none
+  expect ring_up(sale, purchase, each([0], [1, 0])) is none
 }
 
 test "an example is the earliest purchase that suits every offer" {

@@ -115,20 +115,22 @@ fn Stacking.can_join(self, stack: [OfferId], shared: BitSet, candidate: OfferId)
 
 pub fn Stacking.discount(self, id: OfferId) -> Discount { @sale.offers[id].discount }
 
-// Returns the offers that some purchase of this product qualifies for, in the files' order.
+// Returns the offers that some purchase of this product can have, in the files' order.
 pub fn Stacking.offers_for(self, product: Product) -> List<OfferId> {
-  claim every id in result { is_stack(@sale, [id]) }
+  claim every id in result { is_stack(@sale, [id]) and not product.withheld.has(id) }
   claim checkout.has_every_offer_for(result, @sale, product)
 
   var ids = List<OfferId>()
   for id, offer in @sale.offers {
     invariant every each in 0..id {
       if @sale.offers[each].days.overlaps(@sale.days)
-          and checkout.is_for(@sale.offers[each], product) {
+          and checkout.is_for(@sale.offers[each], product)
+          and not product.withheld.has(each) {
         ids.has(each)
       }
     }
 
+    if product.withheld.has(id) { continue }
     if offer.days.overlaps(@sale.days) and offer.covers(product) { ids.push(id) }
   }
 
