@@ -36,6 +36,7 @@ None.
 - If `plan` finds that a product's list price or promised offers break its floor, all its other offers are withheld for `floor`.
 - If `plan` keeps any offer that isn't promised, `check` with the same `--steps` calls that product safe.
 - A row of `--withhold` may name an offer that its product can't have. It changes nothing, and `plan` keeps it as `given`.
+- If `--withhold` is repeated, the rows of all its files count.
 - A `--withhold` file is refused if it's empty, lacks one of its two columns or repeats one, or has a blank sku or offer. A group's name is an unknown offer. An unknown or promised offer is refused even in a row whose sku is unknown.
 - Names, categories and payment methods ignore case, invisible characters, and the kind and number of spaces between two words. A sku doesn't.
 - An unknown keyword, payment method or excluded name is refused. So are a repeated offer or sku, a repeat of one of the catalog's four columns, an offer or group called `all`, a group with an offer's name, and a catalog with no products.

@@ -10,6 +10,7 @@ import ./receipt { Receipt }
 import ./sale { OfferId, Sale }
 import ./stacking { Stacking }
 import ./warnings
+import ./withholding { UnknownSku }
 
 pub type Audit {
   pub readonly sale: Sale,
@@ -30,10 +31,16 @@ pub data Danger { products: List<Size>, deepest: Breach }
 
 pub data Breach { product: Size, order: Order, shortfall: Paise }
 
-pub fn run(stacking: Stacking, take products: List<Product>, limits: Limits) -> Audit {
+pub fn run(
+  stacking: Stacking,
+  take products: List<Product>,
+  limits: Limits,
+  unknown_skus: [UnknownSku] = [],
+) -> Audit {
   // No product is left out of the verdict on the sale.
   claim result.products == old products and result.sale == stacking.sale
-  claim result.warnings.is_empty() == warnings.nothing_is_lost(stacking.sale, result.products)
+  claim result.warnings.is_empty()
+    == (warnings.nothing_is_lost(stacking.sale, result.products) and unknown_skus.size == 0)
   claim every index, product in result.products {
     result.outcomes[index] == floors.check(stacking, product, limits)
   }
@@ -43,7 +50,7 @@ pub fn run(stacking: Stacking, take products: List<Product>, limits: Limits) -> 
     sale: stacking.sale,
     dangers: group_by_stack(products, outcomes),
     pairs: pairs.find(stacking, products),
-    warnings: warnings.find(stacking.sale, products),
+    warnings: warnings.find(stacking.sale, products, unknown_skus),
     products,
     outcomes,
   }

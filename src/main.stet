@@ -10,10 +10,12 @@ import ./floors { Limits, StackLimit, Verdict }
 import ./groups
 import ./json_report
 import ./rule_files
+import ./sale { Sale }
 import ./source { Mistake, Source }
 import ./stacking { Stacking }
 import ./text_report
 import ./warnings
+import ./withholding { Stock }
 
 const exit_trouble: u8 = 2
 const exit_warned: u8 = 4
@@ -31,6 +33,7 @@ data Options {
   all: Bool,                 // show long lists in full
   allow_warnings: Bool,      // exit with 0 despite warnings, if the catalog is only a sample
   steps: Steps = 1_000_000,  // give up on a product after N steps of searching
+  withhold: List<cli.File>,  // withhold offers from products, as this CSV file says
   command: Command,
 }
 
@@ -49,7 +52,7 @@ data Groups {
 
 type RuleFiles = List<cli.File> where it.size > 0
 
-Options is cli.Cli { command as "COMMAND" }
+Options is cli.Cli { withhold as "--withhold FILE", command as "COMMAND" }
 Check is cli.Cli
 Groups is cli.Cli { sku as "--sku SKU" }
 
@@ -62,6 +65,21 @@ fn read_rules(files: [cli.File]) -> Stacking {
   Stacking(rule_files.parse(files.map(file => read_source(file))))
 }
 
+fn read_stock(sale: Sale, catalog_file: Source, options: Options) -> Stock {
+  claim if succeeds {
+    any catalog.parse(file) returned products {
+      file == catalog_file and withholding.only_withholds(sale, products, result.products)
+    }
+  }
+
+  products = catalog.parse(catalog_file)
+  withholding.apply(options.withhold.map(file => read_source(file)), sale, products)
+}
+
+spec fn has_nothing_to_warn_of(sale: Sale, stock: Stock) -> Bool {
+  warnings.nothing_is_lost(sale, stock.products) and stock.unknown_skus.size == 0
+}
+
 fn print(report: Str) {
   io.with_stdout(add => add(report)) catch e {
     fail Mistake { message: "the report is incomplete: {e.text()}" }
@@ -71,15 +89,16 @@ fn print(report: Str) {
 fn run_check(stacking: Stacking, catalog_file: Source, check: Check, options: Options) -> u8 {
   claim if succeeds and result == 0 { audit.Audit.verdict returned :safe }
   claim if succeeds and result == 0 {
-    any catalog.parse(file) returned products {
+    any read_stock(_, file, _) returned stock {
       file == catalog_file
-        and (options.allow_warnings or warnings.nothing_is_lost(stacking.sale, products))
-        and every product in products { is_safe(stacking.sale, product) }
+        and (options.allow_warnings or has_nothing_to_warn_of(stacking.sale, stock))
+        and every product in stock.products { is_safe(stacking.sale, product) }
     }
   }
 
   limits = Limits { steps: options.steps, stacks: check.max_stacks }
-  found = audit.run(stacking, catalog.parse(catalog_file), limits)
+  stock = read_stock(stacking.sale, catalog_file, options)
+  found = audit.run(stacking, stock.products, limits, stock.unknown_skus)
   print(
     if options.json {
       json_report.of_audit(found)
@@ -93,20 +112,20 @@ fn run_check(stacking: Stacking, catalog_file: Source, check: Check, options: Op
 fn run_groups(stacking: Stacking, catalog_file: Source, sku: Str, options: Options) -> u8 {
   claim if succeeds and result == 0 { groups.Survey.verdict returned :safe }
   claim if succeeds and result == 0 {
-    any catalog.parse(file) returned products {
+    any read_stock(_, file, _) returned stock {
       file == catalog_file
-        and (options.allow_warnings or warnings.nothing_is_lost(stacking.sale, products))
-        and any product in products { product.sku == sku and is_safe(stacking.sale, product) }
+        and (options.allow_warnings or has_nothing_to_warn_of(stacking.sale, stock))
+        and any product in stock.products { product.sku == sku and is_safe(stacking.sale, product) }
     }
   }
 
-  products = catalog.parse(catalog_file)
-  product = products.first_where(each => each.sku == sku)
+  stock = read_stock(stacking.sale, catalog_file, options)
+  product = stock.products.first_where(each => each.sku == sku)
     else fail Mistake { message: "{catalog_file.name}: there's no product {sku}" }
 
   survey = groups.survey(stacking, product, options.steps)
   sale = stacking.sale
-  sale_warnings = warnings.find(sale, products)
+  sale_warnings = warnings.find(sale, stock.products, stock.unknown_skus)
   print(
     if options.json {
       json_report.of_survey(sale, survey, sale_warnings)

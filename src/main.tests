@@ -451,6 +451,76 @@ test "priorities don't change what check and groups find" with scenarios {
   })
 }
 
+test "check passes a sale that's safe with some offers withheld" with scenarios {
+  report = """
+    Checked 2 offers against 2 products, rounding discounts half-up.
+        0  can be sold below the floor
+        0  undecided
+        2  safe
+
+    """
+
+  with_toy("offer A\n discount 15%\noffer B\n discount 100\n", () => {
+    write_file("c.csv", "sku,category,price,floor\nP,toys,1000,800\n\"Q,1\",toys,2000,1700\n")
+    write_file("w.csv", "Offer,note,SKU\nb,agreed,P\nB,,\"Q,1\"\nB,again,P\n")
+    expect run_command("check c.csv r.offers --withhold w.csv") == CommandResult { stdout: report }
+    expect run_command("check c.csv r.offers").exit_code == 1
+  })
+}
+
+test "groups leaves out a withheld offer" with scenarios {
+  report = """
+    == Groups that can apply together: 1 ==
+
+    B takes off at most ₹150.00.
+      For example, P on 2027-10-25, paid by upi:
+        list price                     ₹1,000.00
+        B           15% off  -₹150.00    ₹850.00
+
+    P, with a floor of ₹800.00, is safe.
+
+    """
+
+  with_toy("offer A\n discount 15%\noffer B\n discount 15%\n", () => {
+    write_file("c.csv", "sku,category,price,floor\nP,toys,1000,800\nQ,toys,1000,500\n")
+    write_file("w.csv", "sku,offer\nP,A\n")
+    expect run_command("groups c.csv r.offers --sku P --withhold w.csv")
+      == CommandResult { stdout: report }
+  })
+}
+
+test "a promised offer can't be withheld, and the file has to be there" with scenarios {
+  with_toy("offer A\n discount 30%\n priority promised\n", () => {
+    write_file("w.csv", "sku,offer\nP,A\n")
+    start = "{each("check", "groups --sku P")} c.csv r.offers --withhold"
+    expect run_command("{start} w.csv")
+      == refusal("w.csv:2: A is promised, so it can't be withheld")
+    expect run_command("{start} missing") == refusal("missing: no such file or folder")
+  })
+}
+
+test "a second --withhold adds to the first" with scenarios {
+  with_toy("offer A\ndiscount 30%\noffer B\ndiscount 30%\n", () => {
+    write_file("a.csv", "sku,offer\nP,A\n")
+    write_file("b.csv", "sku,offer\nP,B\n")
+    expect run_command("check c.csv r.offers --withhold a.csv --withhold b.csv").exit_code == 0
+  })
+}
+
+test "unknown skus are warned of last, and count like any warning" with scenarios {
+  with_toy("offer A\ndiscount 30%\n", () => {
+    write_file("w.csv", "sku,offer\nZ,A\nP,A\nGONE,A\nZ,A\n")
+    write_file("empty", "")
+    command = "{each("check", "groups --sku P")} c.csv r.offers --withhold w.csv"
+    allowed = run_command("{command} --allow-warnings")
+    expect allowed.exit_code == 0 and run_command(command) == held_back(allowed.stdout)
+    expect run_command("{command} empty").stdout.contains(
+      "== Warnings: 3 ==\n  empty has no rules\n  w.csv names Z, which isn't in the catalog\n"
+        + "  w.csv names GONE, which isn't in the catalog\n\n"
+    )
+  })
+}
+
 // Changes one byte of each file, or cuts the file short there.
 test "damaged input is refused or checked, with no panic or hang" (position: u16, new_byte: u8?) {
   sources = [settings + offers, products].map(text => {

@@ -3,6 +3,7 @@
 import ./catalog { Product }
 import ./checkout { is_for }
 import ./sale { Offer, Sale }
+import ./withholding { UnknownSku }
 
 // Every file brought some rules, there's an offer, and each offer had a part in the check.
 pub spec fn nothing_is_lost(sale: Sale, products: [Product]) -> Bool {
@@ -21,8 +22,8 @@ spec fn is_in_play(offer: Offer, sale: Sale, products: [Product]) -> Bool {
     }
 }
 
-pub fn find(sale: Sale, products: [Product]) -> List<Text> {
-  claim result.is_empty() == nothing_is_lost(sale, products)
+pub fn find(sale: Sale, products: [Product], unknown_skus: [UnknownSku] = []) -> List<Text> {
+  claim result.is_empty() == (nothing_is_lost(sale, products) and unknown_skus.size == 0)
 
   var warnings = sale.empty_files.map(name => "{name} has no rules")
   if sale.offers.is_empty() { warnings.push("the sale has no offers") }
@@ -41,5 +42,5 @@ pub fn find(sale: Sale, products: [Product]) -> List<Text> {
     }
   }
 
-  warnings
+  warnings + unknown_skus.map(each => "{each.file} names {each.sku}, which isn't in the catalog")
 }

@@ -1,0 +1,47 @@
+import ./fixtures
+
+fn stock_with(text: Str) -> Stock {
+  sale = fixtures.offers(["5", "5; group deals", "5; priority promised"]).sale
+  products = fixtures.products_of("sku,category,price,floor\nP,toys,9,0\n\"Q,1\",toys,9,0")
+  apply([Source { name: "w.csv", text }], sale, products)
+}
+
+fn withheld_by(text: Str) -> List<List<OfferId>> {
+  stock_with(text).products.map(product => product.withheld.list())
+}
+
+fn mistake_in(text: Str) -> Text {
+  _ = stock_with(text) catch e { return e.message }
+  "no mistake"
+}
+
+test "a spreadsheet's export is read, and a repeated row counts once" {
+  text = "\u{feff}Offer,note, SKU ,note\r\nO1\u{200b},a, P ,b\r\n\r\no0,,\"Q,1\",\r\no1,,P,\r\n"
+  expect withheld_by(text) == [[1], [0]]
+}
+
+test "a header alone withholds nothing" {
+  expect withheld_by("sku,offer") == [[], []] and stock_with("sku,offer").unknown_skus == []
+}
+
+test "each unknown sku is noted once, in the file's order, and its rows are dropped" {
+  text = "sku,offer\nZ,o0\np,o0\nP,o1\nZ,o1"
+  expect stock_with(text).unknown_skus.map(each => each.sku) == ["Z", "p"]
+  expect withheld_by(text) == [[1], []]
+}
+
+test "an unknown or promised offer is refused, even for an unknown sku" {
+  start = "sku,offer\nP,o0\n{each("P", "GONE")},"
+  expect mistake_in(start + "o3") == "w.csv:3: there's no offer called o3"
+  expect mistake_in(start + "deals") == "w.csv:3: there's no offer called deals"
+  expect mistake_in(start + "O2") == "w.csv:3: O2 is promised, so it can't be withheld"
+}
+
+test "a file that isn't a list of skus and offers is refused" {
+  expect mistake_in(each("", "\n", "P,o0")) == "w.csv: there's no sku column"
+  expect mistake_in(each("sku,name", "sku,name\nP,o0")) == "w.csv: there's no offer column"
+  expect mistake_in("sku,offer,Offer") == "w.csv:1: two columns have the same name"
+  expect mistake_in("sku,offer\n ,o0") == "w.csv:2: the sku is blank"
+  expect mistake_in("sku,offer\nP,") == "w.csv:2: the offer is blank"
+  expect mistake_in("sku,offer\n{each("P", "Q,1,o0", "\"P,o0")}").starts_with("w.csv:2: ")
+}
