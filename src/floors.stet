@@ -43,7 +43,7 @@ pub fn check(stacking: Stacking, product: Product, limits: Limits) -> Outcome {
   claim if result.verdict() is :safe { Search.run returned _ and result.breaches.is_empty() }
 
   var search = Search { stacking, product, budget: Budget(limits.steps), max_stacks: limits.stacks }
-  search.run() catch e {
+  search.run(stacking.offers_for(product)) catch e {
     stop: Stop = match e {
       OutOfSteps(_) => :out_of_steps
       TooManyStacks(_) => :too_many_stacks
@@ -55,13 +55,27 @@ pub fn check(stacking: Stacking, product: Product, limits: Limits) -> Outcome {
   Outcome { breaches: search.breaches.values(), stop: none }
 }
 
+// Says whether these offers can break the floor. It searches as `check` would if the product had no
+// others, but stops at the first breach.
+pub fn decide(stacking: Stacking, product: Product, offers: [OfferId], steps: Steps) -> Verdict {
+  var search = Search { stacking, product, budget: Budget(steps), max_stacks: 0 }
+  search.run(offers) catch e {
+    return match e {
+      OutOfSteps(_) => :undecided
+      TooManyStacks(_) => :breaks_floor
+    }
+  }
+
+  :safe
+}
+
 data TooManyStacks {}
 
 type Search {
   stacking: read Stacking,
   product: read Product,
   budget: Budget,
-  max_stacks: StackLimit,
+  max_stacks: Int,                              // With 0, the first breach ends the search.
   breaches: Map<List<OfferId>, Order> = Map(),  // By their sorted offers.
 }
   claim every method {
@@ -70,13 +84,12 @@ type Search {
       and @breaches.size >= old @breaches.size
   }
 
-fn Search.run(edit self) {
+fn Search.run(edit self, eligible: [OfferId]) {
   claim if succeeds and @breaches.is_empty() { is_safe(@stacking.sale, @product) }
 
   if @product.price < @product.floor { return @record(Order { offers: [], price: @product.price }) }
 
   // With the largest discounts first, the bound falls quickly and short stacks are found early.
-  eligible = @stacking.offers_for(@product)
   spec all_offers = eligible
   candidates = eligible.sorted_by(id => @stacking.price_after(@product.price, [id]))
   @extend([], candidates)
@@ -123,6 +136,8 @@ fn Search.find_breach(edit self, stack: [OfferId]) -> Order? {
 // Records a breach without the offers that it doesn't need.
 fn Search.record_essentials(edit self, breach: Order) {
   claim if succeeds { not @breaches.is_empty() }
+
+  if @max_stacks == 0 { fail TooManyStacks {} }
 
   var smallest = breach
   for spare in reverse breach.offers {

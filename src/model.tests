@@ -24,6 +24,8 @@ pub data Rule {
   excluded: List<Int>,
   excluded_groups: List<Int>,
   is_alone: Bool,
+  priority: Int? = none,
+  is_promised: Bool = false,
 }
 
 pub data Item { path: Text, price: Int, floor: Int, withheld: List<Int> = [] }
@@ -116,11 +118,22 @@ fn world_of(edit rng: random.Rng, rule_count: Int) -> World {
   world
 }
 
+// Promises a few offers, and gives some others a priority.
+pub fn World.prioritize(edit self, seed: u64) {
+  var rng = random.new(seed ^ 1)
+  for edit rule in @rules {
+    rule.is_promised = rng.below(7) == 0
+    if not rule.is_promised and rng.below(2) == 0 {
+      rule.priority = pick(edit rng, [1, 4, 5, 6, 9])
+    }
+  }
+}
+
 // Withholds about a third of the offers from each item, whether or not they're for it.
 pub fn World.withhold_some(edit self, seed: u64) {
   var rng = random.new(~seed)
   for edit item in @items {
-    item.withheld = ids(@rules.size).filter(_ => rng.below(3) == 0)
+    item.withheld = ids(@rules.size).filter(id => rng.below(3) == 0 and not @rules[id].is_promised)
   }
 }
 
@@ -147,6 +160,8 @@ pub fn World.rule_file(self) -> Text {
       text.add("dates 2027-10-0{rule.first_day} to 2027-10-0{rule.last_day}\n")
     }
 
+    if rule.priority is some(priority) { text.add("priority {priority}\n") }
+    if rule.is_promised { text.add("priority promised\n") }
     text.add(list_line("categories", rule.only))
     text.add(list_line("except", rule.never_on))
     text.add(list_line("group", rule.groups.map(group => "g{group}")))
@@ -248,6 +263,29 @@ pub fn World.lowest_prices(self, item: Item) -> Map<List<Int>, Int> {
   }
 
   lowest
+}
+
+// Returns the offers that a plan withholds for the floor, given the item's `lowest_prices`.
+pub fn World.plan(self, item: Item, lowest: Map<List<Int>, Int>) -> List<Int> {
+  var kept = ids(@rules.size).filter(id => @rules[id].is_promised), withheld = List<Int>()
+  var waiting = ids(@rules.size).filter(id => lowest.has([id]) and not kept.has(id))
+  while waiting.first() is some(first) {
+    var next = first
+    for id in waiting {
+      (ours, theirs) = (@rules[id].priority else 5, @rules[next].priority else 5)
+      if ours > theirs or (ours == theirs and lowest[[id]] > lowest[[next]]) { next = id }
+    }
+
+    waiting.retain(id => id != next)
+    if can_break(item, lowest, kept + [next]) { withheld.push(next) } else { kept.push(next) }
+  }
+
+  withheld.sorted()
+}
+
+// Whether some of these offers can take the item below its floor.
+pub fn can_break(item: Item, lowest: Map<List<Int>, Int>, offers: [Int]) -> Bool {
+  lowest.any((stack, price) => price < item.floor and stack.all(id => offers.has(id)))
 }
 
 test "the model's shortcuts agree with trying every set and every order" (seed: u64) {
