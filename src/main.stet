@@ -9,6 +9,7 @@ import ./checkout { is_safe }
 import ./floors { Limits, StackLimit, Verdict }
 import ./groups
 import ./json_report
+import ./planning
 import ./rule_files
 import ./sale { Sale }
 import ./source { Mistake, Source }
@@ -41,6 +42,7 @@ type Command =
   // find dangerous stacks and order-dependent pairs
   | check(catalog: cli.File, rules: RuleFiles, Check)
   | groups(catalog: cli.File, rules: RuleFiles, Groups)  // list what stacks on one product
+  | plan(catalog: cli.File, rules: RuleFiles, Plan)      // choose offers to withhold from products
 
 data Check {
   max_stacks: StackLimit = 20,  // list at most N dangerous stacks for a product
@@ -50,10 +52,15 @@ data Groups {
   sku: Text,  // the product to look at
 }
 
+data Plan {
+  max_stacks: StackLimit = 20,  // list at most N dangerous stacks for a product
+}
+
 type RuleFiles = List<cli.File> where it.size > 0
 
 Options is cli.Cli { withhold as "--withhold FILE", command as "COMMAND" }
 Check is cli.Cli
+Plan is cli.Cli
 Groups is cli.Cli { sku as "--sku SKU" }
 
 fn read_source(file: cli.File) -> Source {
@@ -136,11 +143,21 @@ fn run_groups(stacking: Stacking, catalog_file: Source, sku: Str, options: Optio
   exit_code(survey.verdict(), not sale_warnings.is_empty(), options.allow_warnings)
 }
 
+fn run_plan(stacking: Stacking, catalog_file: Source, plan: Plan, options: Options) -> u8 {
+  stock = read_stock(stacking.sale, catalog_file, options)
+  plans = planning.plan_all(stacking, stock.products, options.steps)
+  limits = Limits { steps: options.steps, stacks: plan.max_stacks }
+  found = audit.run(stacking, plans.map(each => each.product), limits, stock.unknown_skus)
+  print(text_report.of_plans(plans, found, options.all))
+  exit_code(found.verdict(), not found.warnings.is_empty(), options.allow_warnings)
+}
+
 fn run(options: Options) -> u8 {
   match options.command {
     :check(file, rules, check) => run_check(read_rules(rules), read_source(file), check, options)
     :groups(file, rules, which) =>
       run_groups(read_rules(rules), read_source(file), which.sku, options)
+    :plan(file, rules, plan) => run_plan(read_rules(rules), read_source(file), plan, options)
   }
 }
 
@@ -148,7 +165,9 @@ fn main() -> u8 {
   // Apart from --help, only a command that passes under the user's own options exits with 0.
   claim if result == 0 {
     cli.report returned 0 or any cli.read<Options> returned given {
-      run_check(options: given) returned 0 or run_groups(options: given) returned 0
+      run_check(options: given) returned 0
+        or run_groups(options: given) returned 0
+        or run_plan(options: given) returned 0
     }
   }
 

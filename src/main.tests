@@ -492,7 +492,7 @@ test "groups leaves out a withheld offer" with scenarios {
 test "a promised offer can't be withheld, and the file has to be there" with scenarios {
   with_toy("offer A\n discount 30%\n priority promised\n", () => {
     write_file("w.csv", "sku,offer\nP,A\n")
-    start = "{each("check", "groups --sku P")} c.csv r.offers --withhold"
+    start = "{each("check", "groups --sku P", "plan")} c.csv r.offers --withhold"
     expect run_command("{start} w.csv")
       == refusal("w.csv:2: A is promised, so it can't be withheld")
     expect run_command("{start} missing") == refusal("missing: no such file or folder")
@@ -511,13 +511,134 @@ test "unknown skus are warned of last, and count like any warning" with scenario
   with_toy("offer A\ndiscount 30%\n", () => {
     write_file("w.csv", "sku,offer\nZ,A\nP,A\nGONE,A\nZ,A\n")
     write_file("empty", "")
-    command = "{each("check", "groups --sku P")} c.csv r.offers --withhold w.csv"
+    command = "{each("check", "groups --sku P", "plan")} c.csv r.offers --withhold w.csv"
     allowed = run_command("{command} --allow-warnings")
     expect allowed.exit_code == 0 and run_command(command) == held_back(allowed.stdout)
     expect run_command("{command} empty").stdout.contains(
       "== Warnings: 3 ==\n  empty has no rules\n  w.csv names Z, which isn't in the catalog\n"
         + "  w.csv names GONE, which isn't in the catalog\n\n"
     )
+  })
+}
+
+test "the whole report of plan" with scenarios {
+  rules = """
+    offer CARD10
+     discount 10%
+     payments card
+     team Banks
+    offer DEAL20
+     discount 20%
+     categories toys
+     team Toys
+    offer SAVE50
+     discount 50
+     minimum 999
+    """
+
+  report = """
+    == Offers to withhold: 2 ==
+
+    DEAL20 (Toys), from 2 products:
+      ROBOT, KITE
+
+    CARD10 (Banks), from 1 product:
+      KITE
+
+    The rest of this report assumes that they are withheld.
+
+    == Order-dependent pairs: 1 ==
+
+    CARD10 + SAVE50: the order changes the price of 1 product
+      By up to ₹5.00, for ROBOT on 2027-10-25, paid by card:
+        CARD10, then SAVE50  ₹850.00
+        SAVE50, then CARD10  ₹855.00
+
+    Checked 3 offers against 3 products, rounding discounts half-up.
+        0  can be sold below the floor
+        0  undecided
+        3  safe
+
+    """
+
+  with_toy(rules, () => {
+    write_catalog("ROBOT,toys,1000,700\nKITE,toys,500,460\nBALL,toys,200,144\n")
+    expect run_command("plan c.csv r.offers") == CommandResult { stdout: report }
+  })
+}
+
+fn write_catalog(rows: Str) { write_file("c.csv", "sku,category,price,floor\n{rows}") }
+
+test "a plan can't mend a floor that promised offers break" with scenarios {
+  rules = """
+    offer A
+     discount 15%
+     priority promised
+    offer B
+     discount 15%
+     priority promised
+    offer C
+     discount 1%
+    offer BOOKS
+     discount 5%
+     categories books
+    """
+
+  report = """
+    == Offers to withhold: 2 ==
+
+    C, from 1 product:
+      P
+
+    BOOKS, from 1 product:
+      Q
+
+    The rest of this report assumes that they are withheld.
+
+    == Dangerous stacks: 1 ==
+
+    A + B breaks the floor of 1 product:
+      P
+      For example, P on 2027-10-25, paid by upi:
+        list price                     ₹1,000.00
+        A           15% off  -₹150.00    ₹850.00
+        B           15% off  -₹127.50    ₹722.50
+      That's ₹77.50 below its floor of ₹800.00.
+
+    Checked 4 offers against 2 products, rounding discounts half-up.
+        1  can be sold below the floor
+        0  undecided
+        1  safe
+
+    """
+
+  with_toy(rules, () => {
+    write_catalog("P,toys,1000,800\nQ,books,1000,700\n")
+    expect run_command("plan c.csv r.offers") == CommandResult { exit_code: 1, stdout: report }
+  })
+}
+
+test "with nothing to withhold, plan prints only check's report" with scenarios {
+  rules = [0, 1, 2].map(n => "offer N{n}\ndiscount 15%\npriority promised\n").join("")
+  with_toy(rules, () => {
+    arguments = "c.csv r.offers {each("", "--max-stacks 1", "--steps 0")}"
+    expect run_command("plan {arguments}") == run_command("check {arguments}")
+  })
+}
+
+test "a plan's lists are cut as usual, but not its count of unfinished searches" with scenarios {
+  with_toy(List.filled_by(12, n => "offer N{n}\ndiscount 1\n").join(""), () => {
+    write_catalog(List.filled_by(11, n => "P{n},toys,1000,800\n").join(""))
+    short = run_command("plan c.csv r.offers --steps 0")
+    expect short.exit_code == 0 and short.stdout.starts_with("== Offers to withhold: 12 ==\n")
+    expect short.stdout.contains(
+      "N9, from 11 products:\n  P0, P1, P2, P3, P4, P5, P6, P7, P8, P9 and 1 more\n\n"
+        + "… and 2 more, which --all shows.\n\n"
+        + "In 132 cases, an offer is withheld from a product because the search ran out of steps. "
+        + "Raise --steps to decide.\n\nThe rest of this report"
+    )
+    expect run_command("plan c.csv r.offers --steps 0 --all").stdout
+      .contains("N11, from 11 products:\n  P0, P1, P2, P3, P4, P5, P6, P7, P8, P9, P10\n")
   })
 }
 

@@ -60,7 +60,7 @@ pub fn Page.receipt(edit self, receipt: Receipt) {
   @table(rows, [:left, :left, :right, :right])
 }
 
-fn name_and_team(offer: Offer) -> Text {
+pub fn name_and_team(offer: Offer) -> Text {
   if offer.team is some(team) { "{offer.name} ({team})" } else { offer.name }
 }
 

@@ -6,11 +6,50 @@ import ./groups { Group, Survey }
 import ./money { rupees }
 import ./page { Page }
 import ./pairs { Pair }
+import ./planning { Plan }
 import ./receipt { Receipt }
-import ./sale { Sale }
+import ./sale { OfferId, Sale }
 
 pub fn of_audit(audit: Audit, shows_all: Bool) -> Text {
   var out = Page(shows_all)
+  add_audit(edit out, audit)
+  out.text
+}
+
+// The audit is of the products with their plans in force.
+pub fn of_plans(plans: [Plan], audit: Audit, shows_all: Bool) -> Text {
+  var out = Page(shows_all)
+  add_plans(edit out, plans, audit)
+  add_audit(edit out, audit)
+  out.text
+}
+
+fn add_plans(edit out: Page, plans: [Plan], audit: Audit) {
+  var losers = List.filled(audit.sale.offers.size, List<Size>())
+  for product, plan in plans {
+    for entry in plan.entries { losers[entry.offer].push(product) }
+  }
+
+  offers = List.filled_by(losers.size, id => OfferId(id)).filter(id => not losers[id].is_empty())
+  if offers.is_empty() { return }
+
+  out.section("Offers to withhold", offers.sorted_by(id => -losers[id].size), (edit to, id) => {
+    name = page.name_and_team(audit.sale.offers[id])
+    to.paragraph("{name}, from {losers[id].size.with_noun("product")}:")
+    to.names(audit.skus(losers[id]))
+  })
+
+  unfinished = plans.sum(plan => plan.entries.count(entry => entry.reason is :steps))
+  if unfinished > 0 {
+    out.paragraph(
+      "In {unfinished.with_noun("case")}, an offer is withheld from a product because the search ran out of steps. Raise --steps to decide."
+    )
+  }
+
+  out.paragraph("The rest of this report assumes that they are withheld.")
+}
+
+fn add_audit(edit out: Page, audit: Audit) {
   out.section(
     "Dangerous stacks",
     audit.dangers,
@@ -24,7 +63,6 @@ pub fn of_audit(audit: Audit, shows_all: Bool) -> Text {
   add_unfinished(edit out, audit)
   add_warnings(edit out, audit.warnings)
   add_summary(edit out, audit)
-  out.text
 }
 
 fn add_danger(edit out: Page, audit: Audit, danger: Danger) {
