@@ -6,6 +6,7 @@ import ./floors { Stop, Verdict }
 import ./groups { Survey }
 import ./money { Paise }
 import ./pairs { Pair }
+import ./planning { Plan, Reason }
 import ./receipt { Receipt }
 import ./sale { Sale }
 
@@ -16,11 +17,13 @@ data AuditReport is Json {
   order_dependent_pairs: List<PairEntry>,
   products: List<ProductEntry>,
   warnings: List<Text>,
+  withheld: List<WithheldEntry>? = none,  // Only `plan` has this.
 }
 
 data StackEntry { skus: List<Text>, example: Example }
 data PairEntry { product_count: Int, cheaper: Example, dearer: Example }
 data ProductEntry { sku: Text, verdict: Verdict, unfinished: Stop? }
+data WithheldEntry { sku: Text, offer: Text, team: Text?, reason: Reason }
 
 data SurveyReport is Json {
   verdict: Verdict,
@@ -44,8 +47,25 @@ data Example {
 
 data Step { name: Text, team: Text?, discount_paise: Paise }
 
-pub fn of_audit(audit: Audit) -> Text {
-  report = AuditReport {
+pub fn of_audit(audit: Audit) -> Text { json.encode(audit_report(audit)) + "\n" }
+
+// The audit is of the products with their plans in force.
+pub fn of_plans(plans: [Plan], audit: Audit) -> Text {
+  withheld = plans.flat_map(plan => plan.entries.map(entry => {
+    offer = audit.sale.offers[entry.offer]
+    WithheldEntry {
+      sku: plan.product.sku,
+      offer: offer.name,
+      team: offer.team,
+      reason: entry.reason,
+    }
+  }))
+
+  json.encode(AuditReport { ..audit_report(audit), withheld }) + "\n"
+}
+
+fn audit_report(audit: Audit) -> AuditReport {
+  AuditReport {
     verdict: audit.verdict(),
     rounding: audit.sale.rounding.word,
     dangerous_stacks: audit.dangers.map(danger => stack_entry(audit, danger)),
@@ -53,8 +73,6 @@ pub fn of_audit(audit: Audit) -> Text {
     products: List.filled_by(audit.products.size, index => product_entry(audit, index)),
     warnings: audit.warnings,
   }
-
-  json.encode(report) + "\n"
 }
 
 pub fn of_survey(sale: Sale, survey: Survey, warnings: [Text]) -> Text {

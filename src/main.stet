@@ -6,6 +6,7 @@ import ./audit
 import ./budget { Steps }
 import ./catalog
 import ./checkout { is_safe }
+import ./csv_report
 import ./floors { Limits, StackLimit, Verdict }
 import ./groups
 import ./json_report
@@ -36,7 +37,7 @@ data Options {
   steps: Steps = 1_000_000,  // give up on a product after N steps of searching
   withhold: List<cli.File>,  // withhold offers from products, as this CSV file says
   command: Command,
-}
+} where not (json and command is :plan(_, _, plan) and plan.csv), "--csv can't be used with --json"
 
 type Command =
   // find dangerous stacks and order-dependent pairs
@@ -53,6 +54,7 @@ data Groups {
 }
 
 data Plan {
+  csv: Bool,                    // print the plan as CSV, and the report on standard error
   max_stacks: StackLimit = 20,  // list at most N dangerous stacks for a product
 }
 
@@ -148,7 +150,15 @@ fn run_plan(stacking: Stacking, catalog_file: Source, plan: Plan, options: Optio
   plans = planning.plan_all(stacking, stock.products, options.steps)
   limits = Limits { steps: options.steps, stacks: plan.max_stacks }
   found = audit.run(stacking, plans.map(each => each.product), limits, stock.unknown_skus)
-  print(text_report.of_plans(plans, found, options.all))
+  if options.json {
+    print(json_report.of_plans(plans, found))
+  } else if plan.csv {
+    io.print_error(text_report.of_plans(plans, found, options.all).trim_suffix("\n"))
+    print(csv_report.of_plans(plans, stacking.sale))
+  } else {
+    print(text_report.of_plans(plans, found, options.all))
+  }
+
   exit_code(found.verdict(), not found.warnings.is_empty(), options.allow_warnings)
 }
 

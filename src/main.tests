@@ -642,6 +642,99 @@ test "a plan's lists are cut as usual, but not its count of unfinished searches"
   })
 }
 
+test "a plan is saved as CSV, checked later, and kept by the next plan" with scenarios {
+  rules = """
+    offer LOW
+     discount 10
+     priority 4
+    offer Z
+     discount 100
+    offer A
+     discount 100
+     team "Home, Kitchen"
+    offer UPI
+     discount 200
+     payments upi
+     priority 9
+    offer CARD
+     discount 200
+     payments card
+     priority 6
+    """
+
+  saved = """
+    sku,offer,team,reason
+    "TV,32\"\"\",LOW,,floor
+    "TV,32\"\"\",A,"Home, Kitchen",floor
+    FAN,A,"Home, Kitchen",floor
+    FAN,UPI,,floor
+    FAN,CARD,,floor
+
+    """
+
+  with_toy(rules, () => {
+    write_catalog(`"TV,32""",home,1000,700` + "\nFAN,home,1000,850\nMAT,home,1000,590\n")
+    report = run_command("plan c.csv r.offers").stdout
+    expect report.starts_with("== Offers to withhold: 4 ==\n\nA (Home, Kitchen), from 2 products:")
+    expect run_command("plan c.csv r.offers --csv")
+      == CommandResult { stdout: saved, stderr: report }
+
+    write_file("w.csv", saved)
+    checked = run_command("check c.csv r.offers --withhold w.csv")
+    expect checked.exit_code == 0 and report.ends_with("are withheld.\n\n{checked.stdout}")
+    expect run_command("plan c.csv r.offers --withhold w.csv --csv")
+      == CommandResult { stdout: saved.replace("floor", "given"), stderr: report }
+  })
+}
+
+test "a plan that withholds nothing is a header alone, or an empty list" with scenarios {
+  with_toy("offer A\n discount 15%\n group deals\noffer B\n discount 20%\n group deals\n", () => {
+    write_file("w.csv", "sku,offer,team,reason\n")
+    report = run_command("check c.csv r.offers").stdout
+    expect run_command("plan c.csv r.offers --csv --withhold w.csv")
+      == CommandResult { stdout: "sku,offer,team,reason\n", stderr: report }
+    expect run_command("plan c.csv r.offers --json").stdout.ends_with(`,"withheld":[]}` + "\n")
+    expect run_command("plan c.csv r.offers --csv --json")
+      == refusal("--csv can't be used with --json (see --help)")
+    expect run_command("check c.csv r.offers --csv").exit_code == 2
+  })
+}
+
+test "a plan's JSON ends with its rows, given or not" with scenarios {
+  rules = "offer A\n discount 50\n team Toys\noffer B\n discount 150\noffer C\n discount 180\n"
+  with_toy(rules, () => {
+    write_catalog("P,toys,1000,800\nQ,toys,1000,620\n")
+    write_file("w.csv", "sku,offer\nGONE,A\nP,A\nGONE,B\n")
+    expect run_command("plan c.csv r.offers --withhold w.csv --json") == held_back(
+      `{"verdict":"safe","rounding":"half-up","dangerous_stacks":[],"order_dependent_pairs":[],`
+        + `"products":[{"sku":"P","verdict":"safe"},{"sku":"Q","verdict":"safe"}],`
+        + `"warnings":["w.csv names GONE, which isn't in the catalog"],`
+        + `"withheld":[{"sku":"P","offer":"A","team":"Toys","reason":"given"},`
+        + `{"sku":"P","offer":"C","reason":"floor"}]}`
+        + "\n"
+    )
+  })
+}
+
+test "plan reports what check does with its saved plan" (seed: u64, steps: u8) with scenarios {
+  var world = model.random_world(seed)
+  world.prioritize(seed)
+  with_tool(() => {
+    write_file("catalog", world.catalog_file())
+    write_file("rules", world.rule_file())
+    arguments = "catalog rules --steps {steps}"
+    saved = run_command("plan {arguments} --csv")
+    write_file("saved", saved.stdout)
+    checked = run_command("check {arguments} --withhold saved")
+    expect saved.exit_code == checked.exit_code
+    expect saved.stderr.ends_with(checked.stdout + checked.stderr)
+
+    as_json = run_command("check {arguments} --withhold saved --json").stdout
+    expect run_command("plan {arguments} --json").stdout
+      .starts_with(as_json.trim_suffix("}\n") + `,"withheld":[`)
+  })
+}
+
 // Changes one byte of each file, or cuts the file short there.
 test "damaged input is refused or checked, with no panic or hang" (position: u16, new_byte: u8?) {
   sources = [settings + offers, products].map(text => {
