@@ -60,10 +60,24 @@ pub fn check(stacking: Stacking, product: Product, limits: Limits) -> Outcome {
 pub fn decide(stacking: Stacking, product: Product, offers: [OfferId], steps: Steps) -> Verdict {
   var search = Search { stacking, product, budget: Budget(steps), max_stacks: 0 }
   search.run(offers) catch e {
-    return match e {
-      OutOfSteps(_) => :undecided
-      TooManyStacks(_) => :breaks_floor
-    }
+    return if e is OutOfSteps(_) { :undecided } else { :breaks_floor }
+  }
+
+  :safe
+}
+
+// Like `decide` for `kept` and `id`, but takes `kept` to be safe, and only tries the stacks with
+// `id`.
+pub fn decide_addition(
+  stacking: Stacking,
+  product: Product,
+  kept: [OfferId],
+  id: OfferId,
+  steps: Steps,
+) -> Verdict {
+  var search = Search { stacking, product, budget: Budget(steps), max_stacks: 0 }
+  search.run_with(id, kept) catch e {
+    return if e is OutOfSteps(_) { :undecided } else { :breaks_floor }
   }
 
   :safe
@@ -89,13 +103,24 @@ fn Search.run(edit self, eligible: [OfferId]) {
 
   if @product.price < @product.floor { return @record(Order { offers: [], price: @product.price }) }
 
-  // With the largest discounts first, the bound falls quickly and short stacks are found early.
   spec all_offers = eligible
-  candidates = eligible.sorted_by(id => @stacking.price_after(@product.price, [id]))
+  candidates = @largest_first(eligible)
   @extend([], candidates)
   proof if @breaches.is_empty() {
     clear_is_safe(@stacking.sale, @product, all_offers, candidates)
   }
+}
+
+// Visits the stacks that have `id` and some of `others`.
+fn Search.run_with(edit self, id: OfferId, others: [OfferId]) {
+  if @find_breach([id]) is some(breach) { return @record(breach) }
+
+  @extend([id], @largest_first(@stacking.additions([id], others)))
+}
+
+// In this order, the bound falls quickly and short stacks are found early.
+fn Search.largest_first(self, offers: [OfferId]) -> List<OfferId> {
+  offers.sorted_by(id => @stacking.price_after(@product.price, [id]))
 }
 
 // Visits the stacks that add some of `candidates` to `chosen`, which keeps to the floor by itself.

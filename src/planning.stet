@@ -1,8 +1,9 @@
 // Chooses the offers to withhold from each product, so that it keeps to its floor.
+import bitset { BitSet }
 import parallel
 import ./budget { Steps }
 import ./catalog { Product }
-import ./floors
+import ./floors { Verdict }
 import ./sale { OfferId }
 import ./stacking { Stacking }
 
@@ -18,33 +19,62 @@ pub fn plan_all(stacking: Stacking, products: [Product], steps: Steps) -> List<P
 }
 
 fn plan(stacking: Stacking, product: Product, steps: Steps) -> Plan {
-  var planned = Plan {
-    product,
-    entries: product.withheld.list().map(offer => Entry { offer, reason: :given }),
-  }
-
   // Fewer offers can take more steps, so this isn't just a shortcut.
   offers = stacking.offers_for(product)
-  if floors.decide(stacking, product, offers, steps) is :safe { return planned }
+  if floors.decide(stacking, product, offers, steps) is :safe { return Plan(product, []) }
 
-  var kept = offers.filter(id => stacking.sale.offers[id].priority is :promised)
-  is_lost = floors.decide(stacking, product, kept, steps) is :breaks_floor
-  for id in in_turn(stacking, product, offers) {
-    with_it = (kept + [id]).sorted()
-    match if is_lost { :breaks_floor } else { floors.decide(stacking, product, with_it, steps) } {
-      :safe => kept = with_it
-      :breaks_floor => planned.withhold(id, :floor)
-      :undecided => planned.withhold(id, :steps)
+  promised = offers.filter(id => stacking.sale.offers[id].priority is :promised)
+  turns = in_turn(stacking, product, offers)
+  if floors.decide(stacking, product, promised, steps) is :breaks_floor {
+    return Plan(product, turns.map(offer => Entry { offer, reason: :floor }))
+  }
+
+  // It's quicker to search only the stacks that each offer adds. But `check` has to search them all
+  // within one allowance of steps, so where it couldn't, each decision is made as it would search.
+  quick = choose(
+    promised,
+    turns,
+    (kept, id) => floors.decide_addition(stacking, product, kept, id, steps),
+  )
+  if floors.decide(stacking, product, quick.kept, steps) is :safe {
+    return Plan(product, quick.withheld)
+  }
+
+  careful = choose(
+    promised,
+    turns,
+    (kept, id) => floors.decide(stacking, product, (kept + [id]).sorted(), steps),
+  )
+  Plan(product, careful.withheld)
+}
+
+// Adds these entries to the ones that the product came with.
+fn Plan.new(product: Product, added: [Entry]) -> Plan {
+  given = product.withheld.list().map(offer => Entry { offer, reason: :given })
+  entries = (given + added).sorted_by(entry => entry.offer)
+  withheld = BitSet.of(entries.map(entry => entry.offer))
+  Plan { product: Product { ..product, withheld }, entries }
+}
+
+// What's kept is in the order read, as `check` would have it.
+data Choice { kept: List<OfferId>, withheld: List<Entry> }
+
+// Keeps each offer in turn if `decide` finds it safe with those kept so far.
+fn choose(
+  promised: [OfferId],
+  turns: [OfferId],
+  decide: fn([OfferId], OfferId) -> Verdict,
+) -> Choice {
+  var kept = copy promised, withheld = List<Entry>()
+  for offer in turns {
+    match decide(kept, offer) {
+      :safe => kept = (kept + [offer]).sorted()
+      :breaks_floor => withheld.push(Entry { offer, reason: :floor })
+      :undecided => withheld.push(Entry { offer, reason: :steps })
     }
   }
 
-  planned.entries.sort_by(entry => entry.offer)
-  planned
-}
-
-fn Plan.withhold(edit self, offer: OfferId, reason: Reason) {
-  @product.withheld.add(offer)
-  @entries.push(Entry { offer, reason })
+  Choice { kept, withheld }
 }
 
 // Returns the offers that aren't promised, with the first to be decided first.

@@ -35,6 +35,13 @@ test "with no steps, nothing is kept on trust" {
   expect plan(stacking, product("1000", "1001"), 0).ids(:floor) == [1, 2]
 }
 
+test "an offer isn't kept if check would then run out of steps" {
+  // Each of these is safe by itself in one step, and the bound on all three takes three.
+  stacking = offers(["10; group g", "20; group g", "30; group g"])
+  found = plan(stacking, product("1000", "900"), 2)
+  expect found.entries == [Entry { offer: 2, reason: :steps }]
+}
+
 test "a given row stays, even if it isn't needed, and leaves room for another offer" {
   given = Product { ..product("1000", "900"), withheld: BitSet.of([0, 3]) }
   found = plan(offers(["50", "60", "70", "1; categories books"]), given, ample)

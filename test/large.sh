@@ -1,5 +1,5 @@
 #!/bin/sh
-# Checks a sale of 200 offers from 40 teams against 100,000 products, whose verdicts are known.
+# Checks and plans a sale of 200 offers from 40 teams and 100,000 products, whose answers are known.
 set -eu
 
 # There are eight groups, and the best offer of each is 5% off, with any payment on the first day.
@@ -35,3 +35,17 @@ END
 
 "$PROGRAM" groups catalog rules --sku P1 > out
 grep -qF 'P1, with a floor of ₹198.00, is safe.' out
+
+# The 5% offers come last. Seven of them and 4% off leave 67.04%, so only the eighth has to go.
+"$PROGRAM" plan catalog rules --csv > plan 2> out
+awk 'BEGIN {
+  print "sku,offer,team,reason"
+  for (n = 0; n < 100000; n += 10) print "P" n ",O7,T7,floor"
+}' | cmp - plan
+"$PROGRAM" check catalog rules --withhold plan > out
+grep -qF '100,000  safe' out
+
+# With no steps, every offer is withheld from every product, which takes 2.5 million rows.
+"$PROGRAM" plan catalog rules --csv --steps 0 > plan 2> out
+"$PROGRAM" plan catalog rules --csv --withhold plan > again 2> out
+sed 's/,steps$/,given/' plan | cmp - again
