@@ -75,6 +75,23 @@ pub spec fn is_safe(sale: Sale, product: Product) -> Bool {
   }
 }
 
+pub spec fn is_promised(sale: Sale, id: Int) -> Bool {
+  sale.offers.get(id) is some(offer) and offer.priority is :promised
+}
+
+// No purchase of the product can have an offer that isn't promised.
+pub spec fn has_only_promises(sale: Sale, product: Product) -> Bool {
+  opaque
+
+  every purchase: Purchase {
+    every order: [OfferId] {
+      if purchase.product == product and accepts(sale, purchase, order) {
+        every id in order { is_promised(sale, id) }
+      }
+    }
+  }
+}
+
 // Whether `order` has only these offers, and none twice. It may leave some out.
 pub spec fn is_drawn_from(order: [OfferId], offers: [OfferId]) -> Bool {
   order.all_distinct(id => id) and is_part_of(order, offers)

@@ -43,7 +43,8 @@ pub fn check(stacking: Stacking, product: Product, limits: Limits) -> Outcome {
   claim if result.verdict() is :safe { Search.run returned _ and result.breaches.is_empty() }
 
   var search = Search { stacking, product, budget: Budget(limits.steps), max_stacks: limits.stacks }
-  search.run(stacking.offers_for(product)) catch e {
+  eligible = stacking.offers_for(product)
+  search.run(eligible) catch e {
     stop: Stop = match e {
       OutOfSteps(_) => :out_of_steps
       TooManyStacks(_) => :too_many_stacks
@@ -52,12 +53,18 @@ pub fn check(stacking: Stacking, product: Product, limits: Limits) -> Outcome {
     return Outcome { breaches: search.breaches.values(), stop }
   }
 
+  proof if search.breaches.is_empty() { clear_is_safe(stacking.sale, product, eligible, product) }
   Outcome { breaches: search.breaches.values(), stop: none }
 }
 
 // Says whether these offers can break the floor. It searches as `check` would if the product had no
 // others, but stops at the first breach.
 pub fn decide(stacking: Stacking, product: Product, offers: [OfferId], steps: Steps) -> Verdict {
+  claim if result is :safe { is_clear(stacking.sale, product, [], offers) }
+  claim if result is :safe {
+    Search.run returned _ and Budget.spend never failed OutOfSteps
+  }
+
   var search = Search { stacking, product, budget: Budget(steps), max_stacks: 0 }
   search.run(offers) catch e {
     return if e is OutOfSteps(_) { :undecided } else { :breaks_floor }
@@ -92,22 +99,23 @@ type Search {
   max_stacks: Int,                              // With 0, the first breach ends the search.
   breaches: Map<List<OfferId>, Order> = Map(),  // By their sorted offers.
 }
+  claim @breaches.size <= @max_stacks
   claim every method {
     identical(@stacking, old @stacking)
       and @product == old @product
+      and @max_stacks == old @max_stacks
       and @breaches.size >= old @breaches.size
   }
 
 fn Search.run(edit self, eligible: [OfferId]) {
-  claim if succeeds and @breaches.is_empty() { is_safe(@stacking.sale, @product) }
+  claim if succeeds and @breaches.is_empty() { is_clear(@stacking.sale, @product, [], eligible) }
 
   if @product.price < @product.floor { return @record(Order { offers: [], price: @product.price }) }
 
-  spec all_offers = eligible
   candidates = @largest_first(eligible)
   @extend([], candidates)
   proof if @breaches.is_empty() {
-    clear_is_safe(@stacking.sale, @product, all_offers, candidates)
+    order_is_ignored(@stacking.sale, @product, eligible, candidates)
   }
 }
 
@@ -120,6 +128,8 @@ fn Search.run_with(edit self, id: OfferId, others: [OfferId]) {
 
 // In this order, the bound falls quickly and short stacks are found early.
 fn Search.largest_first(self, offers: [OfferId]) -> List<OfferId> {
+  claim is_permutation(result, offers)
+
   offers.sorted_by(id => @stacking.price_after(@product.price, [id]))
 }
 

@@ -77,7 +77,9 @@ fn read_rules(files: [cli.File]) -> Stacking {
 fn read_stock(sale: Sale, catalog_file: Source, options: Options) -> Stock {
   claim if succeeds {
     any catalog.parse(file) returned products {
-      file == catalog_file and withholding.only_withholds(sale, products, result.products)
+      file == catalog_file
+        and withholding.only_withholds(sale, products, result.products)
+        and (options.withhold.size > 0 or result.products == products)
     }
   }
 
@@ -98,8 +100,8 @@ fn print(report: Str) {
 fn run_check(stacking: Stacking, catalog_file: Source, check: Check, options: Options) -> u8 {
   claim if succeeds and result == 0 { audit.Audit.verdict returned :safe }
   claim if succeeds and result == 0 {
-    any read_stock(_, file, _) returned stock {
-      file == catalog_file
+    any read_stock(sale_read, file, given) returned stock {
+      identical((sale_read, file, given), (stacking.sale, catalog_file, options))
         and (options.allow_warnings or has_nothing_to_warn_of(stacking.sale, stock))
         and every product in stock.products { is_safe(stacking.sale, product) }
     }
@@ -121,8 +123,8 @@ fn run_check(stacking: Stacking, catalog_file: Source, check: Check, options: Op
 fn run_groups(stacking: Stacking, catalog_file: Source, sku: Str, options: Options) -> u8 {
   claim if succeeds and result == 0 { groups.Survey.verdict returned :safe }
   claim if succeeds and result == 0 {
-    any read_stock(_, file, _) returned stock {
-      file == catalog_file
+    any read_stock(sale_read, file, given) returned stock {
+      identical((sale_read, file, given), (stacking.sale, catalog_file, options))
         and (options.allow_warnings or has_nothing_to_warn_of(stacking.sale, stock))
         and any product in stock.products { product.sku == sku and is_safe(stacking.sale, product) }
     }
@@ -146,10 +148,23 @@ fn run_groups(stacking: Stacking, catalog_file: Source, sku: Str, options: Optio
 }
 
 fn run_plan(stacking: Stacking, catalog_file: Source, plan: Plan, options: Options) -> u8 {
+  claim if succeeds and result == 0 { audit.Audit.verdict returned :safe }
+  claim if succeeds and result == 0 {
+    any read_stock(sale_read, file, given) returned stock {
+      identical((sale_read, file, given), (stacking.sale, catalog_file, options))
+        and (options.allow_warnings or has_nothing_to_warn_of(stacking.sale, stock))
+        and any planning.plan_all(_, products, _) returned plans {
+          products == stock.products
+            and every each in plans { is_safe(stacking.sale, each.product) }
+        }
+    }
+  }
+
   stock = read_stock(stacking.sale, catalog_file, options)
   plans = planning.plan_all(stacking, stock.products, options.steps)
   limits = Limits { steps: options.steps, stacks: plan.max_stacks }
   found = audit.run(stacking, plans.map(each => each.product), limits, stock.unknown_skus)
+  proof warnings.withholding_loses_nothing(stacking.sale, stock.products, found.products)
   if options.json {
     print(json_report.of_plans(plans, found))
   } else if plan.csv {

@@ -25,6 +25,13 @@ spec fn is_in_play(offer: Offer, sale: Sale, products: [Product]) -> Bool {
 pub fn find(sale: Sale, products: [Product], unknown_skus: [UnknownSku] = []) -> List<Text> {
   claim result.is_empty() == (nothing_is_lost(sale, products) and unknown_skus.size == 0)
 
+  of_rules(sale, products)
+    + unknown_skus.map(each => "{each.file} names {each.sku}, which isn't in the catalog")
+}
+
+fn of_rules(sale: Sale, products: [Product]) -> List<Text> {
+  claim result.is_empty() == nothing_is_lost(sale, products)
+
   var warnings = sale.empty_files.map(name => "{name} has no rules")
   if sale.offers.is_empty() { warnings.push("the sale has no offers") }
 
@@ -42,5 +49,20 @@ pub fn find(sale: Sale, products: [Product], unknown_skus: [UnknownSku] = []) ->
     }
   }
 
-  warnings + unknown_skus.map(each => "{each.file} names {each.sku}, which isn't in the catalog")
+  warnings
+}
+
+// Withholding an offer doesn't count as losing it, even if it's withheld from all its products.
+pub proof fn withholding_loses_nothing(sale: Sale, before: [Product], after: [Product]) {
+  require withholding.only_withholds(sale, before, after)
+  claim nothing_is_lost(sale, after) == nothing_is_lost(sale, before)
+
+  prove every offer in sale.offers {
+    is_in_play(offer, sale, after) == is_in_play(offer, sale, before)
+  } by {
+    prove every at in 0..before.size {
+      after[at].category == before[at].category
+        and is_for(offer, after[at]) == is_for(offer, before[at])
+    }
+  }
 }

@@ -1,5 +1,6 @@
 // Reads the file of --withhold, which says which offers the checkout withholds from which products.
 import ./catalog { Product }
+import ./checkout { is_promised }
 import ./names
 import ./sale { OfferId, Sale }
 import ./sheet { Row }
@@ -27,10 +28,6 @@ pub spec fn is_narrowed(sale: Sale, before: Product, after: Product) -> Bool {
       not (after.withheld.has(id) and is_promised(sale, id))
     }
   }
-}
-
-pub spec fn is_promised(sale: Sale, id: Int) -> Bool {
-  sale.offers.get(id) is some(offer) and offer.priority is :promised
 }
 
 pub fn apply(files: [Source], sale: Sale, take products: List<Product>) -> Stock {

@@ -2,7 +2,12 @@
 part of floors
 
 // No stack that adds some of `candidates` to `chosen` breaks the floor, in any order.
-spec fn is_clear(sale: Sale, product: Product, chosen: [OfferId], candidates: [OfferId]) -> Bool {
+pub spec fn is_clear(
+  sale: Sale,
+  product: Product,
+  chosen: [OfferId],
+  candidates: [OfferId],
+) -> Bool {
   opaque
 
   every order: [OfferId] {
@@ -53,16 +58,21 @@ proof fn with_or_without(
   }
 }
 
-proof fn clear_is_safe(sale: Sale, product: Product, eligible: [OfferId], candidates: [OfferId]) {
-  require checkout.has_every_offer_for(eligible, sale, product),
-    is_permutation(candidates, eligible)
-  require is_clear(sale, product, [], candidates)
-  claim is_safe(sale, product)
+proof fn order_is_ignored(sale: Sale, product: Product, offers: [OfferId], sorted: [OfferId]) {
+  require is_permutation(sorted, offers), is_clear(sale, product, [], sorted)
+  claim is_clear(sale, product, [], offers)
+}
+
+// `sold` is the product with any other offers withheld.
+pub proof fn clear_is_safe(sale: Sale, product: Product, offers: [OfferId], sold: Product) {
+  require sold.price == product.price, sold.floor == product.floor
+  require checkout.has_every_offer_for(offers, sale, sold), is_clear(sale, product, [], offers)
+  claim is_safe(sale, sold)
 
   prove every purchase: Purchase {
     every order: [OfferId] {
-      if purchase.product == product and checkout.accepts(sale, purchase, order) {
-        is_stack(sale, order) and is_between(order, [], candidates)
+      if purchase.product == sold and checkout.accepts(sale, purchase, order) {
+        is_stack(sale, order) and is_between(order, [], offers)
       }
     }
   } by {
