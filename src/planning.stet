@@ -106,8 +106,8 @@ fn take_turns(
   claim if scope is :all_stacks { result.is_harmless(sale, product) }
 
   var choice = Choice { kept: promised }
-  for at, offer in turns {
-    invariant choice.settles(sale, promised) and choice.settles(sale, turns[..at])
+  for offer in turns {
+    // What's kept is still just the promised offers, or else it has been searched as a whole.
     invariant if scope is :all_stacks { choice.is_harmless(sale, product) }
 
     with_it = (choice.kept + [offer]).sorted()

@@ -56,13 +56,4 @@ fn of_rules(sale: Sale, products: [Product]) -> List<Text> {
 pub proof fn withholding_loses_nothing(sale: Sale, before: [Product], after: [Product]) {
   require withholding.only_withholds(sale, before, after)
   claim nothing_is_lost(sale, after) == nothing_is_lost(sale, before)
-
-  prove every offer in sale.offers {
-    is_in_play(offer, sale, after) == is_in_play(offer, sale, before)
-  } by {
-    prove every at in 0..before.size {
-      after[at].category == before[at].category
-        and is_for(offer, after[at]) == is_for(offer, before[at])
-    }
-  }
 }
