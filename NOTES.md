@@ -32,11 +32,12 @@ None.
 - `check` lists first the stacks that affect the most products. Its example is the deepest breach that it came across, which needn't be the cheapest order. `groups` looks for that.
 - If the steps run out just after a product's first breach is found, that stack is still reported, and may have offers to spare.
 - In `groups`, listing the groups gets `--steps`, and their orders share as many again. So it and `check` can differ in what they leave undecided.
-- Priority 9 is the highest. `promised` ignores case.
+- In a `priority` line, `promised` ignores case.
 - If `plan` finds that a product's list price or promised offers break its floor, all its other offers are withheld for `floor`.
 - If `plan` keeps any offer that isn't promised, `check` with the same `--steps` calls that product safe.
 - A row of `--withhold` may name an offer that its product can't have. It changes nothing, and `plan` keeps it as `given`.
-- If `--withhold` is repeated, the rows of all its files count.
+- If `--withhold` is repeated, the rows of all its files count, and an unknown sku is warned of once for each file that names it.
+- "Offers to withhold" includes the rows that were given. Its count of searches that ran out is a count of rows.
 - A `--withhold` file is refused if it's empty, lacks one of its two columns or repeats one, or has a blank sku or offer. A group's name is an unknown offer. An unknown or promised offer is refused even in a row whose sku is unknown.
 - Names, categories and payment methods ignore case, invisible characters, and the kind and number of spaces between two words. A sku doesn't.
 - An unknown keyword, payment method or excluded name is refused. So are a repeated offer or sku, a repeat of one of the catalog's four columns, an offer or group called `all`, a group with an offer's name, and a catalog with no products.

@@ -1,6 +1,6 @@
 # stackcheck
 
-Checks a sale's offers before it starts. It finds which offers can apply to one purchase together, where their order changes the price, and when they take a product below its seller's floor. Each finding comes with an example purchase.
+Checks a sale's offers before it starts. It finds which offers can apply to one purchase together, where their order changes the price, and when they take a product below its seller's floor. Each finding comes with an example purchase. It can also plan which offers to withhold from which products, so that the floors hold.
 
     stet build -o tmp/stackcheck
     tmp/stackcheck check example/catalog.csv example/*.offers
@@ -22,8 +22,9 @@ GADGET15 + CARD10 breaks the floor of 1 product:
 
 - **`check`** covers the whole catalog. A *dangerous stack* breaks a floor in some order, and has no offer to spare. An *order-dependent pair* leaves two different prices, starting from a product's list price.
 - **`groups`** covers one product. It lists each group of offers that can apply together and that no other offer can join, with the most that it can take off.
+- **`plan`** chooses the offers to withhold from each product, and then reports what `check` would with that plan in force.
 
-Both warn of each rule file that has no rules, then of a sale with no offers, and then of each category that has no products and each offer that no purchase can have. An offer that's left out makes a sale look safer than it is, so a warning stops a run from exiting with 0, even if the report says "safe".
+All three warn of each rule file that has no rules, then of a sale with no offers, then of each category that has no products and each offer that no purchase can have, and last of each sku in a `--withhold` file that isn't in the catalog. An offer that's left out makes a sale look safer than it is, so a warning stops a run from exiting with 0, even if the report says "safe".
 
 A purchase is one unit of one product, on one day of the sale, with one payment method. Its offers may apply in any order, each to the price that the one before it left. A minimum is tested against the list price.
 
@@ -33,16 +34,53 @@ A purchase is one unit of one product, on one day of the sale, with one payment 
 
 | Option | What it does |
 |-|-|
-| `--steps N` | Gives up on a product after N steps (1,000,000), and flags its search as unfinished |
-| `--max-stacks N` | Stops `check` at N dangerous stacks for a product (20), and flags it if there are more |
+| `--steps N` | Gives up on a product after N steps (1,000,000), and flags its search as unfinished. In `plan`, each decision gets N |
+| `--max-stacks N` | Stops `check` and `plan` at N dangerous stacks for a product (20), and flags it if there are more |
 | `--all` | Shows whole lists, and not just their first ten entries |
 | `--allow-warnings` | Exits with 0 in place of 4, for a catalog that's only a sample. The report is the same |
-| `--json` | Prints everything as JSON, with amounts in paise, and a verdict for each product |
+| `--json` | Prints everything as JSON, with amounts in paise, and a verdict for each product. `plan` adds its rows, as `withheld` |
+| `--csv` | Makes `plan` print its rows as CSV, and its report on standard error. It can't be used with `--json` |
+| `--withhold FILE` | Withholds offers from products, as a saved plan says |
 
 It exits with 0 if every product is safe and there are no warnings, 1 if a floor can be broken, 2 for bad input or lost output, and 3 if no breach was found but some product is undecided. If all that's wrong is a warning, it prints its report, says why on standard error, and exits with 4.
 
+## Plan, save, check
+    tmp/stackcheck plan example/catalog.csv example/*.offers
+    tmp/stackcheck plan example/catalog.csv example/*.offers --csv > tmp/plan.csv
+    tmp/stackcheck check example/catalog.csv example/*.offers --withhold tmp/plan.csv
+
+The first command's report begins:
+
+```text
+== Offers to withhold: 1 ==
+
+GADGET15 (Electronics), from 1 product:
+  PHONE-5G
+
+The rest of this report assumes that they are withheld.
+```
+
+The second saves that plan for the checkout, and the third finds all four products safe with it:
+
+```text
+sku,offer,team,reason
+PHONE-5G,GADGET15,Electronics,floor
+```
+
+Each product keeps its promised offers. Its others take turns: the highest priority first, then the smaller discount on the list price, and then the one that was read first. Each is kept if the product is shown to be safe with it and those kept so far. So a product that `check` calls safe loses nothing. One whose list price or promised offers break its floor loses all its other offers, and is still reported.
+
+| Reason | Why the offer is withheld |
+|-|-|
+| `floor` | Giving it back would let the product be sold below its floor |
+| `steps` | The search ran out. Raise `--steps` to decide |
+| `given` | It was in the `--withhold` file |
+
+When an offer comes late, run `plan --withhold tmp/plan.csv --csv` with the new rules, and it keeps every row that was agreed. Save the result under a new name, since `>` would empty the old file before it's read.
+
 ## The files
 The catalog is a CSV file with the columns `sku`, `category`, `price` and `floor`, in rupees. Other columns are ignored. Categories nest, so `electronics` covers `electronics/phones`.
+
+A `--withhold` file is read in the same way, with the columns `sku` and `offer`. Each row means that no purchase of that product gets that offer. An unknown or promised offer is refused, and the rows of an unknown sku are dropped, with a warning.
 
 Each team can keep its own rule file. One of the files has to begin by declaring the sale:
 
@@ -58,6 +96,7 @@ An offer is a line `offer NAME`, and then any of these lines, once each. Only `d
 |-|-|
 | `discount ₹200`, `discount 12.5%` or `discount 10% up to ₹1,500` | What it takes off. A bare number is rupees |
 | `team Electronics` | Who to ask about it |
+| `priority 7` or `priority promised` | How early `plan` tries to keep it, from 1 (last) to 9 (first), and 5 without this line. A promised offer is never withheld |
 | `categories electronics, home/kitchen` | Only for products in these |
 | `except electronics/laptops` | Never for products in these |
 | `minimum ₹999` | Only if the list price is at least this |
@@ -71,13 +110,15 @@ The first `#` outside quotes on a line starts a comment if only white space come
 Put a name in double quotes if it has a comma, a `#` or a quote, and double each quote inside it, as in `"tv/32"""`.
 
 ## How sure it is
-The proofs start from the offers and products as they've been read, and end at the findings and the exit code. src/checkout.stet says what they mean by qualifying, excluding and "safe", so that's the file to compare with your checkout.
+The proofs start from the offers and products as they've been read, and end at the findings and the exit code. src/checkout.stet says what they mean by qualifying, excluding and "safe", so that's the file to compare with your checkout. They take it that no purchase gets an offer that's withheld from its product.
 
 **Proved**
-- If `check` or `groups` finds a product safe, no purchase of it costs less than its floor, on any day of the sale, with any payment method, and whatever the offers and their order. `check` exits with 0 only if that's so of every product, and `groups` only if it's so of the one that you name.
-- Without `--allow-warnings`, `check` and `groups` exit with 0 only if they have no warnings. They have none exactly when no rule file was found empty, the sale has an offer, each offer runs during the sale and is for some product, and each category that it names has a product. Finding the empty files is only tested.
+- If `check` or `groups` finds a product safe, no purchase of it costs less than its floor, on any day of the sale, with any payment method, and whatever the offers and their order. `check` exits with 0 only if that's so of every product, `plan` only if it's so of every product with the plan in force, and `groups` only if it's so of the one that you name.
+- With a plan in force, each product either can't be sold below its floor, or has only promised offers left. That's so however few the steps.
+- Neither a plan nor a `--withhold` file withholds a promised offer, and a plan keeps all that was already withheld. Its rows are just the offers that its report takes to be withheld. Writing them out and reading them back is only tested.
+- Without `--allow-warnings`, all three commands exit with 0 only if they have no warnings. They have none exactly when no rule file was found empty, no unknown sku was found in a `--withhold` file, the sale has an offer, each offer runs during the sale and is for some product (even if it's withheld from it), and each category that it names has a product. Finding the empty files and the unknown skus is only tested.
 - No order of a group's offers, or of some of them, takes off more than the most that `groups` works out for it, even if the steps ran out. If the list of groups is finished, each purchase's offers are all in one of them.
-- Each example purchase is on a day of the sale, by one of its payment methods, and qualifies for all the offers that it names. It names none twice, and no two of which one excludes the other.
+- Each example purchase is on a day of the sale, by one of its payment methods, and qualifies for all the offers that it names. It names none twice, none that's withheld from its product, and no two of which one excludes the other.
 - Each discount in an example comes off the price that the one before it left. It's in whole paise under the sale's rounding, and is no more than its cap or that price.
 - A search that ran out of steps, or stopped at `--max-stacks`, is marked as unfinished, and `check` then gives neither that product nor the sale the verdict "safe". `groups` gives it only if it listed every group and each one's bound keeps to the floor.
 
@@ -87,8 +128,10 @@ The proofs start from the offers and products as they've been read, and end at t
 
 **Only tested**
 - That a safe product is found to be safe, and that the bounds are close enough to be of use. The proofs would allow a tool that never said "safe".
-- That each product listed under a dangerous stack, and not just its example, can be sold below the floor.
+- That each product listed under a dangerous stack, and not just its example, can be sold below the floor, and that no product is listed or counted under an offer that's withheld from it.
+- Which offers a plan chooses, and that giving back one that's withheld for `floor` lets its product be sold below the floor. The proofs would allow a plan that withheld every offer that isn't promised.
 - That the lists of dangerous stacks and of pairs are complete, that a dangerous stack has no offer to spare (unless the steps ran out), and that no offer can join a group.
 - Reading the files, which includes telling a comment from a rule, and turning `group` lines into exclusions. The wording and order of the warnings, printing the findings, and the exit codes other than 0.
-- The searches are compared with a separate model, on random sales with prices up to the largest allowed. With up to seven offers, it tries every purchase and every order. With up to 150, of which up to sixteen suit the product, it works out the lowest price of every stack.
+- The searches and plans are compared with a separate model, on random sales with prices up to the largest allowed. With up to seven offers, it tries every purchase and every order. With up to 150, of which up to sixteen suit the product, it works out the lowest price of every stack.
 - Size. One test has 200 offers and 100,000 products. On four cores, a random sale of 300 offers against that many took 4 seconds. With 1,000 offers it left about 1% of products undecided, and a hundred times the steps settled only half of those. `--steps` doesn't limit the search for pairs, which grows with the products times the square of the offers for each. If some 150 offers all stack on one product, `groups` needs more than its usual steps to list even one group.
+- The speed of `plan`, which depends on how many offers each product can have. On four cores, with 200 random offers and 100,000 products, it took 4 seconds where most offers were for one category, and 50 where 40% were for the whole catalog. With all 200 for the whole catalog, it took 13 seconds for every 5,000 products.
