@@ -1,7 +1,7 @@
 # Notes
 
 ## Open questions
-None.
+- **Should a seller's opt-out override a promise?** The ticket says that a `--withhold` row for a group or `all` withholds every offer in it, but rule 10 says that a promised offer is never withheld. Rule 10 is kept: the row withholds the others, with no warning, and the promised offer still counts against the floor. So a product that's opted out of `all` still gets its promised offers. Refusing the row would make `all` useless in any sale that has a promise.
 
 ## Rules that must always hold
 1. Every example purchase qualifies for all the offers that it names.
@@ -13,10 +13,12 @@ None.
 7. A `#` that touches a word, on a line with a rule, never silently cuts that rule short.
 8. Without `--allow-warnings`, a check that exits with 0 has no warnings. With or without it, every product that it checked is safe.
 9. With a plan in force, no product can be sold below its floor, unless its list price or promised offers alone do that.
-10. A promised offer is never withheld. Giving back any one offer that's withheld for `floor` lets its product be sold below the floor.
+10. A promised offer is never withheld, even by a row for its group or `all`. Giving back any one offer that's withheld for `floor` lets its product be sold below the floor.
 11. A withheld offer never appears in that product's stacks, pairs or groups.
-12. A plan keeps every row that it was given for a product in the catalog, and takes nothing more from a product that `check` calls safe.
+12. A plan keeps every row that it was given for a product in the catalog, and takes nothing more from a product that `check` calls safe. It never names a group or `all`, but lists each offer of such a row that isn't promised and that some purchase of the product could otherwise have.
 13. The file that `plan --csv` prints reads back as the same plan, whatever the names.
+14. A row for a group or `all` changes nothing for any other product.
+15. A saved plan, used alone with the same catalog and rules, gives each product the verdict that `plan` gave it.
 
 ## Other rules
 - A minimum is tested against the list price, and not the price after earlier discounts.
@@ -36,9 +38,10 @@ None.
 - If `plan` finds that a product's list price or promised offers break its floor, all its other offers are withheld for `floor`.
 - If `plan` keeps any offer that isn't promised, `check` with the same `--steps` calls that product safe.
 - A row of `--withhold` may name an offer that its product can't have. It changes nothing, and `plan` keeps it as `given`.
+- A row for a group covers the offers that have it in their `group` line, and not those that only exclude it. A group that no offer is in is an unknown name, but `all` is accepted even in a sale with no offers.
 - If `--withhold` is repeated, the rows of all its files count, and an unknown sku is warned of once for each file that names it.
 - "Offers to withhold" includes the rows that were given. Its count of searches that ran out is a count of rows.
-- A `--withhold` file is refused if it's empty, lacks one of its two columns or repeats one, or has a blank sku or offer. A group's name is an unknown offer. An unknown or promised offer is refused even in a row whose sku is unknown.
+- A `--withhold` file is refused if it's empty, lacks one of its two columns or repeats one, or has a blank sku or offer. An unknown name or a promised offer is refused even in a row whose sku is unknown.
 - Names, categories and payment methods ignore case, invisible characters, and the kind and number of spaces between two words. A sku doesn't.
 - An unknown keyword, payment method or excluded name is refused. So are a repeated offer or sku, a repeat of one of the catalog's four columns, an offer or group called `all`, a group with an offer's name, and a catalog with no products.
 - After a rule, a no-break space beside a `#` doesn't count as a space, so the file is refused.
