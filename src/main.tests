@@ -716,6 +716,138 @@ test "a plan's JSON ends with its rows, given or not" with scenarios {
   })
 }
 
+const toy_offers = """
+  offer DEAL20
+   discount 20%
+   categories toys
+   team Toys
+  offer SAVE50
+   discount 50
+   group coupons
+   team Growth
+  offer SAVE100
+   discount 100
+   minimum 999
+   group coupons
+   team Growth
+  offer CARD10
+   discount 10%
+   payments card
+   group banks
+  """
+
+const overlapping_groups = """
+  offer A
+   discount 100
+   group coupons, app
+  offer B
+   discount 150
+   group coupons
+  offer C
+   discount 30
+   group app
+  """
+
+// Runs a command on these rows of the catalog, and these of a --withhold file.
+fn run_withholding(command: Str, catalog_rows: Str, rows: Str) -> CommandResult {
+  write_catalog(catalog_rows)
+  write_file("w.csv", "sku,offer\n{rows}")
+  run_command("{command} c.csv r.offers --withhold w.csv")
+}
+
+test "check passes a product that's opted out of a group" with scenarios {
+  report = """
+    Checked 4 offers against 1 product, rounding discounts half-up.
+        0  can be sold below the floor
+        0  undecided
+        1  safe
+
+    """
+
+  with_toy(toy_offers, () => {
+    expect run_withholding("check", "ROBOT,toys,1000,720\n", "ROBOT,coupons\n")
+      == CommandResult { stdout: report }
+  })
+}
+
+test "a group's row does nothing for another product" with scenarios {
+  report = """
+    == Dangerous stacks: 1 ==
+
+    B breaks the floor of 1 product:
+      Q
+      For example, Q on 2027-10-25, paid by upi:
+        list price                         ₹1,000.00
+        B           ₹150.00 off  -₹150.00    ₹850.00
+      That's ₹10.00 below its floor of ₹860.00.
+
+    Checked 3 offers against 2 products, rounding discounts half-up.
+        1  can be sold below the floor
+        0  undecided
+        1  safe
+
+    """
+
+  with_toy(overlapping_groups, () => {
+    expect run_withholding("check", "P,toys,1000,860\nQ,toys,1000,860\n", "P,Coupons\n")
+      == CommandResult { exit_code: 1, stdout: report }
+  })
+}
+
+test "groups leaves out a withheld group" with scenarios {
+  report = """
+    == Groups that can apply together: 1 ==
+
+    B takes off at most ₹150.00.
+      For example, P on 2027-10-25, paid by upi:
+        list price                         ₹1,000.00
+        B           ₹150.00 off  -₹150.00    ₹850.00
+
+    P, with a floor of ₹850.00, is safe.
+
+    """
+
+  with_toy(overlapping_groups, () => {
+    expect run_withholding("groups --sku P", "P,toys,1000,850\n", "P,app\n")
+      == CommandResult { stdout: report }
+  })
+}
+
+test "a plan lists a group's offers one by one" with scenarios {
+  report = """
+    == Offers to withhold: 3 ==
+
+    A, from 1 product:
+      P
+
+    B, from 1 product:
+      P
+
+    C, from 1 product:
+      P
+
+    The rest of this report assumes that they are withheld.
+
+    Checked 3 offers against 2 products, rounding discounts half-up.
+        0  can be sold below the floor
+        0  undecided
+        2  safe
+
+    """
+
+  with_toy(overlapping_groups, () => {
+    expect run_withholding("plan", "P,toys,1000,900\nQ,toys,1000,800\n", "P,app\n")
+      == CommandResult { stdout: report }
+  })
+}
+
+test "a misspelled group is refused" with scenarios {
+  with_toy(overlapping_groups, () => {
+    expect run_withholding("check", "P,toys,1000,900\n", "P,coupons\nP,coupon\n")
+      == refusal("w.csv:3: there's no offer called coupon")
+  })
+}
+
 test "plan reports what check does with its saved plan" (seed: u64, steps: u8) with scenarios {
   var world = model.random_world(seed)
   world.prioritize(seed)

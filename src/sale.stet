@@ -66,6 +66,11 @@ pub fn Sale.allows(self, purchase: Purchase) -> Bool {
   @days.has(purchase.date) and @payments.has(purchase.payment)
 }
 
+// Whether some purchase of the product can have this offer, unless it's withheld.
+pub fn Sale.can_give(self, offer: Offer, product: Product) -> Bool {
+  offer.days.overlaps(@days) and offer.covers(product)
+}
+
 fn Offer.refuses(self, other: Offer) -> Bool {
   @stands_alone or @excludes.any(label => other.labels.has(label))
 }

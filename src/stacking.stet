@@ -131,7 +131,7 @@ pub fn Stacking.offers_for(self, product: Product) -> List<OfferId> {
     }
 
     if product.withheld.has(id) { continue }
-    if offer.days.overlaps(@sale.days) and offer.covers(product) { ids.push(id) }
+    if @sale.can_give(offer, product) { ids.push(id) }
   }
 
   ids

@@ -12,6 +12,9 @@ pub data Stock { products: List<Product>, unknown_skus: List<UnknownSku> = [] }
 // This file has rows for a product that isn't in the catalog.
 pub data UnknownSku { file: Text, sku: Text }
 
+// What a row's `offer` cell names.
+type Target = offer(OfferId) | group(List<OfferId>)
+
 const columns: List<Text> = ["sku", "offer"]
 
 // These are the same products, and have only lost offers that aren't promised.
@@ -37,15 +40,14 @@ pub fn apply(files: [Source], sale: Sale, take products: List<Product>) -> Stock
   if files.is_empty() { return Stock { products } }
 
   positions = Map.of_pairs(List.filled_by(products.size, at => (products[at].sku, Size(at))))
-  offers = sale.offers
-  ids = Map.of_pairs(List.filled_by(offers.size, id => (names.key(offers[id].name), OfferId(id))))
+  targets = targets_by_label(sale)
   var unknown = Set<UnknownSku>()
   for file in files {
     header = sheet.each_row(file, columns, row => {
       sku = row.cell("sku")
-      id = read_offer(row, sale, ids)
+      target = read_target(row, sale, targets)
       if positions.get(sku) is some(at) {
-        products[at].withheld.add(id)
+        withhold(edit products[at], sale, target)
       } else {
         unknown.add(UnknownSku { file: file.name, sku })
       }
@@ -58,12 +60,38 @@ pub fn apply(files: [Source], sale: Sale, take products: List<Product>) -> Stock
   Stock { products, unknown_skus: unknown.keys() }
 }
 
-fn read_offer(row: Row, sale: Sale, ids: Map<Text, OfferId>) -> OfferId {
+fn targets_by_label(sale: Sale) -> Map<Text, Target> {
+  var members = Map<Text, List<OfferId>>()
+  for id, offer in sale.offers {
+    for label in offer.labels { members.get_or_insert(label, []).push(id) }
+  }
+
+  // The labels that aren't groups are the offers' own names.
+  var targets = Map.of(members.keys(), label => (label, Target.group(members[label])))
+  for id, offer in sale.offers { targets[names.key(offer.name)] = :offer(id) }
+
+  targets
+}
+
+fn read_target(row: Row, sale: Sale, targets: Map<Text, Target>) -> read Target {
   name = row.cell("offer")
-  id = ids.get(names.key(name)) else fail row.mistake("there's no offer called {name}")
-  if sale.offers[id].priority is :promised {
+  target = targets.get(names.key(name)) else fail row.mistake("there's no offer called {name}")
+  if target is :offer(id) and sale.offers[id].priority is :promised {
     fail row.mistake("{name} is promised, so it can't be withheld")
   }
 
-  id
+  target
+}
+
+// A plan lists all that's withheld, so a group leaves out the offers that the product can't have.
+fn withhold(edit product: Product, sale: Sale, target: Target) {
+  match target {
+    :offer(id) => product.withheld.add(id)
+    :group(members) => for id in members {
+      offer = sale.offers[id]
+      if offer.priority is not :promised and sale.can_give(offer, product) {
+        product.withheld.add(id)
+      }
+    }
+  }
 }

@@ -1,7 +1,7 @@
 import ./fixtures
 
-fn stock_with(text: Str) -> Stock {
-  sale = fixtures.offers(["5", "5; group deals", "5; priority promised"]).sale
+fn stock_with(text: Str, offers: [Str] = ["5", "5; group deals", "5; priority promised"]) -> Stock {
+  sale = fixtures.offers(offers).sale
   products = fixtures.products_of("sku,category,price,floor\nP,toys,9,0\n\"Q,1\",toys,9,0")
   apply([Source { name: "w.csv", text }], sale, products)
 }
@@ -33,7 +33,7 @@ test "each unknown sku is noted once, in the file's order, and its rows are drop
 test "an unknown or promised offer is refused, even for an unknown sku" {
   start = "sku,offer\nP,o0\n{each("P", "GONE")},"
   expect mistake_in(start + "o3") == "w.csv:3: there's no offer called o3"
-  expect mistake_in(start + "deals") == "w.csv:3: there's no offer called deals"
+  expect mistake_in(start + "deal") == "w.csv:3: there's no offer called deal"
   expect mistake_in(start + "O2") == "w.csv:3: O2 is promised, so it can't be withheld"
 }
 
@@ -44,4 +44,29 @@ test "a file that isn't a list of skus and offers is refused" {
   expect mistake_in("sku,offer\n ,o0") == "w.csv:2: the sku is blank"
   expect mistake_in("sku,offer\nP,") == "w.csv:2: the offer is blank"
   expect mistake_in("sku,offer\n{each("P", "Q,1,o0", "\"P,o0")}").starts_with("w.csv:2: ")
+}
+
+// Returns what P loses by these rows, and checks that the other product loses nothing.
+fn lost_by(rows: Str, offers: [Str]) -> List<OfferId> {
+  stock = stock_with("sku,offer\n{rows}", offers)
+  expect stock.products[1].withheld.is_empty() and stock.unknown_skus == []
+  stock.products[0].withheld.list()
+}
+
+test "a group's row withholds its offers, and not those that only exclude it" {
+  offers: List<Str> = ["5; group app, big deals", "5; excludes big deals", "5; group Big Deals"]
+  expect lost_by("P,{each("big deals", "BIG\u{a0} Deals\u{200b}")}", offers) == [0, 2]
+  expect lost_by("P,app", offers) == [0]
+}
+
+test "a group's row leaves out an offer that the product can't have, unless a row names it" {
+  limit = each("categories books", "except toys", "minimum 9.01", "dates 2027-10-21")
+  offers: List<Str> = ["5; group g; minimum 9; dates 2027-10-20", "5; group g; {limit}"]
+  expect lost_by("P,g", offers) == [0]
+  expect lost_by(each("P,g\nP,o1", "P,o1\nP,g"), offers) == [0, 1]
+}
+
+test "a group's row leaves a promised offer alone, even if it then withholds nothing" {
+  offers: List<Str> = ["5; group g, banks; priority promised", "5; group g"]
+  expect lost_by("P,g", offers) == [1] and lost_by("P,banks", offers) == []
 }
