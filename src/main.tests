@@ -841,6 +841,75 @@ test "a plan lists a group's offers one by one" with scenarios {
   })
 }
 
+test "a plan lists only the offers of all that the product could have" with scenarios {
+  with_toy(toy_offers, () => {
+    saved = run_withholding("plan --csv", "ROBOT,toys,1000,700\nBOOK,books,500,500\n", "BOOK,ALL\n")
+    expect saved.exit_code == 0 and saved.stderr.contains("Offers to withhold")
+    expect saved.stdout == """
+      sku,offer,team,reason
+      ROBOT,DEAL20,Toys,floor
+      BOOK,SAVE50,Growth,given
+      BOOK,CARD10,,given
+
+      """
+  })
+}
+
+test "an offer that several rows withhold is listed once" with scenarios {
+  with_toy(toy_offers, () => {
+    rows = "KITE,coupons\nKITE,SAVE50\nKITE,SAVE100\nROBOT,banks\nROBOT,all\n"
+    saved = run_withholding("plan --csv", "ROBOT,toys,1000,900\nKITE,toys,500,360\n", rows)
+    expect saved.exit_code == 0 and saved.stderr.contains("Offers to withhold")
+    expect saved.stdout == """
+      sku,offer,team,reason
+      ROBOT,DEAL20,Toys,given
+      ROBOT,SAVE50,Growth,given
+      ROBOT,SAVE100,Growth,given
+      ROBOT,CARD10,,given
+      KITE,SAVE50,Growth,given
+      KITE,SAVE100,Growth,given
+
+      """
+  })
+}
+
+test "an unknown sku's rows for a group or all get one warning" with scenarios {
+  with_toy(overlapping_groups, () => {
+    rows = "GONE,all\nP,coupons\nGONE,app\n"
+    expect run_withholding("plan --json", "P,toys,1000,900\n", rows) == held_back(
+      `{"verdict":"safe","rounding":"half-up","dangerous_stacks":[],"order_dependent_pairs":[],`
+        + `"products":[{"sku":"P","verdict":"safe"}],`
+        + `"warnings":["w.csv names GONE, which isn't in the catalog"],`
+        + `"withheld":[{"sku":"P","offer":"A","reason":"given"},`
+        + `{"sku":"P","offer":"B","reason":"given"}]}`
+        + "\n"
+    )
+  })
+}
+
+test "a promised offer still counts against a product that's opted out of all" with scenarios {
+  (floor, code) = each(("700", 0), ("700.01", 1))
+  with_toy("offer A\ndiscount 30%\npriority promised\noffer B\ndiscount 1\n", () => {
+    for command in ["check", "groups --sku P", "plan"] {
+      result = run_withholding(command, "P,toys,1000,{floor}\n", "P,all\n")
+      expect result.exit_code == code and result.stderr == ""
+    }
+
+    expect run_command("plan c.csv r.offers --withhold w.csv --csv").stdout
+      == "sku,offer,team,reason\nP,B,,given\n"
+  })
+}
+
+test "an opt-out file beside the saved plan covers a late coupon" with scenarios {
+  with_toy(overlapping_groups, () => {
+    write_file("saved", run_withholding("plan --csv", "P,toys,1000,900\n", "P,coupons\n").stdout)
+    write_file("late", "offer LATE\ndiscount 500\ngroup coupons\n")
+    command = "check c.csv r.offers late --withhold saved"
+    expect run_command(command).exit_code == 1
+    expect run_command("{command} --withhold w.csv").exit_code == 0
+  })
+}
+
 test "a misspelled group is refused" with scenarios {
   with_toy(overlapping_groups, () => {
     expect run_withholding("check", "P,toys,1000,900\n", "P,coupons\nP,coupon\n")

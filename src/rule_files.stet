@@ -11,8 +11,8 @@ const offer_keywords: List<Text> = [
   "excludes",
 ]
 
-// In `excludes`, this stands for every other offer.
-const all_offers = "all"
+// In `excludes`, this stands for every other offer, and in a --withhold file for every offer.
+pub const all_offers = "all"
 
 // Clauses by their keywords.
 type Section { clauses: Map<Text, Clause> = Map() }

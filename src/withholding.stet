@@ -2,6 +2,7 @@
 import ./catalog { Product }
 import ./checkout { is_promised }
 import ./names
+import ./rule_files { all_offers }
 import ./sale { OfferId, Sale }
 import ./sheet { Row }
 import ./source { Source }
@@ -12,7 +13,7 @@ pub data Stock { products: List<Product>, unknown_skus: List<UnknownSku> = [] }
 // This file has rows for a product that isn't in the catalog.
 pub data UnknownSku { file: Text, sku: Text }
 
-// What a row's `offer` cell names.
+// What a row's `offer` cell names. `all` is a group that every offer is in.
 type Target = offer(OfferId) | group(List<OfferId>)
 
 const columns: List<Text> = ["sku", "offer"]
@@ -62,6 +63,7 @@ pub fn apply(files: [Source], sale: Sale, take products: List<Product>) -> Stock
 
 fn targets_by_label(sale: Sale) -> Map<Text, Target> {
   var members = Map<Text, List<OfferId>>()
+  members[all_offers] = List.filled_by(sale.offers.size, id => OfferId(id))
   for id, offer in sale.offers {
     for label in offer.labels { members.get_or_insert(label, []).push(id) }
   }

@@ -70,3 +70,9 @@ test "a group's row leaves a promised offer alone, even if it then withholds not
   offers: List<Str> = ["5; group g, banks; priority promised", "5; group g"]
   expect lost_by("P,g", offers) == [1] and lost_by("P,banks", offers) == []
 }
+
+test "all withholds each offer that the product could have and that isn't promised" {
+  offers: List<Str> = ["5", "5; categories books", "5; priority promised", "5; group g"]
+  expect lost_by("P,{each("all", "ALL", " A\u{200b}ll")}", offers) == [0, 3]
+  expect lost_by("P,all", []) == []
+}
