@@ -936,6 +936,32 @@ test "plan reports what check does with its saved plan" (seed: u64, steps: u8) w
   })
 }
 
+test "a saved plan needs no opt-out file to give its verdicts" (seed: u64, steps: u8)
+    with scenarios {
+  var world = model.random_world(seed)
+  world.prioritize(seed)
+  opt_outs = world.opt_out(seed)
+  given = List.filled_by(world.items.size, at => {
+    world.items[at].withheld.map(id => "p{at},o{id},,given")
+  })
+
+  with_tool(() => {
+    write_file("catalog", world.catalog_file())
+    write_file("rules", world.rule_file())
+    write_file("opt-outs", opt_outs)
+    arguments = "catalog rules --steps {steps}"
+    saved = run_command("plan {arguments} --withhold opt-outs --csv").stdout
+    expect saved.lines().filter(line => line.ends_with(",given")).join("\n")
+      == given.flat_map(rows => rows).join("\n")
+
+    write_file("saved", saved)
+    planned = run_command("plan {arguments} --withhold opt-outs --json")
+    checked = run_command("check {arguments} --withhold saved --json")
+    expect planned.exit_code == checked.exit_code
+    expect planned.stdout.starts_with(checked.stdout.trim_suffix("}\n") + `,"withheld":[`)
+  })
+}
+
 // Changes one byte of each file, or cuts the file short there.
 test "damaged input is refused or checked, with no panic or hang" (position: u16, new_byte: u8?) {
   sources = [settings + offers, products].map(text => {

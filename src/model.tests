@@ -137,6 +137,36 @@ pub fn World.withhold_some(edit self, seed: u64) {
   }
 }
 
+// Returns a --withhold file that mixes offers, groups and `all`, and puts it in force.
+pub fn World.opt_out(edit self, seed: u64) -> Text {
+  var rng = random.new(seed ^ 2), text = "sku,offer\n"
+  unpromised = ids(@rules.size).filter(id => not @rules[id].is_promised)
+  groups = @rules.flat_map(rule => rule.groups)
+  for index in 0..@items.size {
+    item = @items[index]
+    available = unpromised.filter(id => @can_apply(item, [id]))
+    var lost = List<Int>()
+    for id in unpromised.filter(_ => rng.below(8) == 0) {
+      text.add("p{index},O{id}\n")
+      lost.push(id)
+    }
+
+    for group in groups.filter(_ => rng.below(groups.size + 1) == 0) {
+      text.add("p{index},G{group}\n")
+      lost.append(available.filter(id => @rules[id].groups.has(group)))
+    }
+
+    if rng.below(5) == 0 {
+      text.add("p{index},All\n")
+      lost.append(available)
+    }
+
+    @items[index].withheld = ids(@rules.size).filter(id => lost.has(id) or item.withheld.has(id))
+  }
+
+  text
+}
+
 fn written(paise: Int) -> Text { "{paise / 100}.{(paise % 100).zero_pad(2)}" }
 
 fn list_line(keyword: Str, names: [Text]) -> Text {

@@ -1,4 +1,5 @@
 import ./fixtures
+import ./model
 
 fn stock_with(text: Str, offers: [Str] = ["5", "5; group deals", "5; priority promised"]) -> Stock {
   sale = fixtures.offers(offers).sale
@@ -75,4 +76,14 @@ test "all withholds each offer that the product could have and that isn't promis
   offers: List<Str> = ["5", "5; categories books", "5; priority promised", "5; group g"]
   expect lost_by("P,{each("all", "ALL", " A\u{200b}ll")}", offers) == [0, 3]
   expect lost_by("P,all", []) == []
+}
+
+test "each product loses just the offers that the model's does" (seed: u64) {
+  var world = if seed % 4 == 0 { model.large_world(seed) } else { model.random_world(seed) }
+  world.prioritize(seed)
+  file = Source { name: "w.csv", text: world.opt_out(seed) }
+  sale = fixtures.stacking_of(world.rule_file()).sale
+  stock = apply([file], sale, fixtures.products_of(world.catalog_file()))
+  expect stock.products.map(product => product.withheld.list().map(id => Int(id)))
+    == world.items.map(item => item.withheld)
 }
