@@ -67,7 +67,7 @@ pub fn Sale.allows(self, purchase: Purchase) -> Bool {
 }
 
 // Whether some purchase of the product can have this offer, unless it's withheld.
-pub fn Sale.can_give(self, offer: Offer, product: Product) -> Bool {
+pub inline fn Sale.can_give(self, offer: Offer, product: Product) -> Bool {
   offer.days.overlaps(@days) and offer.covers(product)
 }
 

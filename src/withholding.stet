@@ -14,7 +14,7 @@ pub data Stock { products: List<Product>, unknown_skus: List<UnknownSku> = [] }
 pub data UnknownSku { file: Text, sku: Text }
 
 // What a row's `offer` cell names. `all` is a group that every offer is in.
-type Target = offer(OfferId) | group(List<OfferId>)
+type Target = offer(OfferId) | group([OfferId])
 
 const columns: List<Text> = ["sku", "offer"]
 
@@ -41,14 +41,19 @@ pub fn apply(files: [Source], sale: Sale, take products: List<Product>) -> Stock
   if files.is_empty() { return Stock { products } }
 
   positions = Map.of_pairs(List.filled_by(products.size, at => (products[at].sku, Size(at))))
-  targets = targets_by_label(sale)
+  offers = sale.offers
+  ids = Map.of_pairs(List.filled_by(offers.size, id => (names.key(offers[id].name), OfferId(id))))
+  groups = members_by_label(sale)
   var unknown = Set<UnknownSku>()
   for file in files {
     header = sheet.each_row(file, columns, row => {
       sku = row.cell("sku")
-      target = read_target(row, sale, targets)
+      target = read_target(row, sale, ids, groups)
       if positions.get(sku) is some(at) {
-        withhold(edit products[at], sale, target)
+        match target {
+          :offer(id) => products[at].withheld.add(id)
+          :group(members) => withhold_group(edit products[at], sale, members)
+        }
       } else {
         unknown.add(UnknownSku { file: file.name, sku })
       }
@@ -61,39 +66,40 @@ pub fn apply(files: [Source], sale: Sale, take products: List<Product>) -> Stock
   Stock { products, unknown_skus: unknown.keys() }
 }
 
-fn targets_by_label(sale: Sale) -> Map<Text, Target> {
+fn members_by_label(sale: Sale) -> Map<Text, List<OfferId>> {
   var members = Map<Text, List<OfferId>>()
-  members[all_offers] = List.filled_by(sale.offers.size, id => OfferId(id))
   for id, offer in sale.offers {
     for label in offer.labels { members.get_or_insert(label, []).push(id) }
   }
 
-  // The labels that aren't groups are the offers' own names.
-  var targets = Map.of(members.keys(), label => (label, Target.group(members[label])))
-  for id, offer in sale.offers { targets[names.key(offer.name)] = :offer(id) }
-
-  targets
+  members[all_offers] = List.filled_by(sale.offers.size, id => OfferId(id))
+  members
 }
 
-fn read_target(row: Row, sale: Sale, targets: Map<Text, Target>) -> read Target {
+fn read_target(
+  row: Row,
+  sale: Sale,
+  ids: Map<Text, OfferId>,
+  groups: Map<Text, List<OfferId>>,
+) -> Target {
   name = row.cell("offer")
-  target = targets.get(names.key(name)) else fail row.mistake("there's no offer called {name}")
-  if target is :offer(id) and sale.offers[id].priority is :promised {
+  label = names.key(name)
+  id = ids.get(label)
+    else return :group(groups.get(label) else fail row.mistake("there's no offer called {name}"))
+
+  if sale.offers[id].priority is :promised {
     fail row.mistake("{name} is promised, so it can't be withheld")
   }
 
-  target
+  :offer(id)
 }
 
 // A plan lists all that's withheld, so a group leaves out the offers that the product can't have.
-fn withhold(edit product: Product, sale: Sale, target: Target) {
-  match target {
-    :offer(id) => product.withheld.add(id)
-    :group(members) => for id in members {
-      offer = sale.offers[id]
-      if offer.priority is not :promised and sale.can_give(offer, product) {
-        product.withheld.add(id)
-      }
+fn withhold_group(edit product: Product, sale: Sale, members: [OfferId]) {
+  for id in members {
+    offer = sale.offers[id]
+    if offer.priority is not :promised and sale.can_give(offer, product) {
+      product.withheld.add(id)
     }
   }
 }

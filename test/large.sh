@@ -49,3 +49,20 @@ grep -qF '100,000  safe' out
 "$PROGRAM" plan catalog rules --csv --steps 0 > plan 2> out
 "$PROGRAM" plan catalog rules --csv --withhold plan > again 2> out
 sed 's/,steps$/,given/' plan | cmp - again
+
+# Every product opts out of G7, which its floor may need, and every other one out of the sale too.
+awk 'BEGIN {
+  print "sku,offer"
+  for (n = 0; n < 100000; n++) print "P" n ",g7" (n % 2 ? "\nP" n ",all" : "")
+}' > opt-outs
+"$PROGRAM" check catalog rules --withhold opt-outs > out
+grep -qF '100,000  safe' out
+
+# The plan lists the offers for the whole catalog, and those for the product's own department.
+"$PROGRAM" plan catalog rules --csv --withhold opt-outs > plan 2> out
+awk 'BEGIN {
+  print "sku,offer,team,reason"
+  for (n = 0; n < 100000; n++) for (o = n % 2 ? 0 : 7; o < 200; o += n % 2 ? 1 : 8) {
+    if (o < 8 || o % 11 == n % 11) print "P" n ",O" o ",T" o % 40 ",given"
+  }
+}' | cmp - plan
