@@ -1,9 +1,9 @@
 // Reads the file of --withhold, which says which offers the checkout withholds from which products.
 import ./catalog { Product }
-import ./checkout { is_promised }
+import ./checkout { accepts, is_for, is_promised }
 import ./names
 import ./rule_files { all_offers }
-import ./sale { OfferId, Sale }
+import ./sale { OfferId, Purchase, Sale }
 import ./sheet { Row }
 import ./source { Source }
 
@@ -36,6 +36,15 @@ pub spec fn is_narrowed(sale: Sale, before: Product, after: Product) -> Bool {
 
 pub fn apply(files: [Source], sale: Sale, take products: List<Product>) -> Stock {
   claim if succeeds { only_withholds(sale, old products, result.products) }
+
+  // A product changes only if a row has its sku.
+  claim if succeeds {
+    every at, product in old products {
+      result.products[at] == product
+        or any Row.cell(_, column) returned cell { column == "sku" and cell == product.sku }
+    }
+  }
+
   claim if files.size == 0 { succeeds and result == Stock { products: old products } }
 
   if files.is_empty() { return Stock { products } }
@@ -66,10 +75,39 @@ pub fn apply(files: [Source], sale: Sale, take products: List<Product>) -> Stock
   Stock { products, unknown_skus: unknown.keys() }
 }
 
+spec fn is_member(sale: Sale, id: Int, label: Text) -> Bool {
+  sale.offers.get(id) is some(offer) and (label == all_offers or offer.labels.has(label))
+}
+
+spec fn lists(groups: Map<Text, List<OfferId>>, label: Text, id: OfferId) -> Bool {
+  groups.get(label) is some(members) and members.has(id)
+}
+
 fn members_by_label(sale: Sale) -> Map<Text, List<OfferId>> {
+  claim result.has(all_offers)
+  claim every label: Text {
+    every id: OfferId { lists(result, label, id) == is_member(sale, id, label) }
+  }
+
   var members = Map<Text, List<OfferId>>()
   for id, offer in sale.offers {
-    for label in offer.labels { members.get_or_insert(label, []).push(id) }
+    invariant every key: Text {
+      every each: OfferId {
+        lists(members, key, each) == (each < id and sale.offers[each].labels.has(key))
+      }
+    }
+
+    for at, label in offer.labels {
+      invariant every key: Text {
+        every each: OfferId {
+          lists(members, key, each)
+            == ((each < id and sale.offers[each].labels.has(key))
+              or (each == id and offer.labels[..at].has(key)))
+        }
+      }
+
+      members.get_or_insert(label, []).push(id)
+    }
   }
 
   members[all_offers] = List.filled_by(sale.offers.size, id => OfferId(id))
@@ -94,12 +132,54 @@ fn read_target(
   :offer(id)
 }
 
+// The offer is for the product, and runs during the sale.
+spec fn suits(sale: Sale, id: Int, product: Product) -> Bool {
+  sale.offers.get(id) is some(offer)
+    and is_for(offer, product)
+    and offer.days.first <= sale.days.last
+    and sale.days.first <= offer.days.last
+}
+
 // A plan lists all that's withheld, so a group leaves out the offers that the product can't have.
 fn withhold_group(edit product: Product, sale: Sale, members: [OfferId]) {
-  for id in members {
+  claim is_narrowed(sale, old product, product)
+
+  // No purchase of the product gets an offer of the group, unless it's promised.
+  claim every purchase: Purchase {
+    every order: [OfferId] {
+      if purchase.product == product and accepts(sale, purchase, order) {
+        every id in order { not members.has(id) or is_promised(sale, id) }
+      }
+    }
+  }
+
+  // It loses no offer from outside the group, and none that it couldn't have had.
+  claim every id: OfferId {
+    if product.withheld.has(id) and not (old product).withheld.has(id) {
+      members.has(id) and suits(sale, id, product)
+    }
+  }
+
+  for at, id in members {
+    invariant every done in members[..at] {
+      product.withheld.has(done) or is_promised(sale, done) or not suits(sale, done, product)
+    }
+
     offer = sale.offers[id]
     if offer.priority is not :promised and sale.can_give(offer, product) {
       product.withheld.add(id)
+    }
+  }
+
+  proof only_what_suits_is_accepted(sale, product)
+}
+
+proof fn only_what_suits_is_accepted(sale: Sale, product: Product) {
+  claim every purchase: Purchase {
+    every order: [OfferId] {
+      if purchase.product == product and accepts(sale, purchase, order) {
+        every id in order { suits(sale, id, product) and not product.withheld.has(id) }
+      }
     }
   }
 }
