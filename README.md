@@ -40,7 +40,7 @@ A purchase is one unit of one product, on one day of the sale, with one payment 
 | `--allow-warnings` | Exits with 0 in place of 4, for a catalog that's only a sample. The report is the same |
 | `--json` | Prints everything as JSON, with amounts in paise, and a verdict for each product. `plan` adds its rows, as `withheld` |
 | `--csv` | Makes `plan` print its rows as CSV, and its report on standard error. It can't be used with `--json` |
-| `--withhold FILE` | Withholds offers from products, as a saved plan says |
+| `--withhold FILE` | Withholds offers from products, as a saved plan or a file of opt-outs says. It may be repeated |
 
 It exits with 0 if every product is safe and there are no warnings, 1 if a floor can be broken, 2 for bad input or lost output, and 3 if no breach was found but some product is undecided. If all that's wrong is a warning, it prints its report, says why on standard error, and exits with 4.
 
@@ -73,14 +73,39 @@ Each product keeps its promised offers. Its others take turns: the highest prior
 |-|-|
 | `floor` | Giving it back would let the product be sold below its floor |
 | `steps` | The search ran out. Raise `--steps` to decide |
-| `given` | It was in the `--withhold` file |
+| `given` | A `--withhold` file named it, its group or `all` |
 
 When an offer comes late, run `plan --withhold tmp/plan.csv --csv` with the new rules, and it keeps every row that was agreed. Save the result under a new name, since `>` would empty the old file before it's read.
+
+### Opting out
+One row can opt a product out of a group of offers, or out of the whole sale:
+
+```text
+sku,offer
+EARBUDS,bank-offers
+KURTA,all
+```
+
+The checkout knows only offers, so a plan never names a group or `all`. It lists the row's offers one by one, as `given`, and only those that some purchase of the product could otherwise have.
+
+**Keep passing the opt-out file beside the saved plan,** so that a late coupon is covered too. The saved plan has only the offers that there were when it was made.
+
+    tmp/stackcheck plan example/catalog.csv example/*.offers --withhold tmp/plan.csv --withhold example/opt-outs.csv --csv > tmp/new-plan.csv
+
+**An opt-out doesn't stop a promised offer.** The row withholds the others, with no warning. The product still gets the promised one, and is checked with it.
 
 ## The files
 The catalog is a CSV file with the columns `sku`, `category`, `price` and `floor`, in rupees. Other columns are ignored. Categories nest, so `electronics` covers `electronics/phones`.
 
-A `--withhold` file is read in the same way, with the columns `sku` and `offer`. Each row means that no purchase of that product gets that offer. An unknown or promised offer is refused, and the rows of an unknown sku are dropped, with a warning.
+A `--withhold` file is read in the same way, with the columns `sku` and `offer`. The `offer` cell takes the names that `excludes` does:
+
+| Cell | What no purchase of that product gets |
+|-|-|
+| An offer's name | That offer. The row is refused if it's promised |
+| A group's name | Every offer in that group that isn't promised |
+| `all` | Every offer in the sale that isn't promised |
+
+Any other name is refused, and the rows of an unknown sku are dropped, with a warning.
 
 Each team can keep its own rule file. One of the files has to begin by declaring the sale:
 
@@ -116,6 +141,7 @@ The proofs start from the offers and products as they've been read, and end at t
 - If `check` or `groups` finds a product safe, no purchase of it costs less than its floor, on any day of the sale, with any payment method, and whatever the offers and their order. `check` exits with 0 only if that's so of every product, `plan` only if it's so of every product with the plan in force, and `groups` only if it's so of the one that you name.
 - With a plan in force, each product either can't be sold below its floor, or has only promised offers left. That's so however few the steps.
 - Neither a plan nor a `--withhold` file withholds a promised offer, and a plan keeps all that was already withheld. Its rows are just the offers that its report takes to be withheld. Writing them out and reading them back is only tested.
+- Once a group or `all` is withheld from a product, no purchase of it gets any of those offers that isn't promised. That withholds no other offer, and none that isn't for the product or doesn't run during the sale. A product whose sku is in no row is left as it was. Matching each row to its group and its product is only tested.
 - Without `--allow-warnings`, all three commands exit with 0 only if they have no warnings. They have none exactly when no rule file was found empty, no unknown sku was found in a `--withhold` file, the sale has an offer, each offer runs during the sale and is for some product (even if it's withheld from it), and each category that it names has a product. Finding the empty files and the unknown skus is only tested.
 - No order of a group's offers, or of some of them, takes off more than the most that `groups` works out for it, even if the steps ran out. If the list of groups is finished, each purchase's offers are all in one of them.
 - Each example purchase is on a day of the sale, by one of its payment methods, and qualifies for all the offers that it names. It names none twice, none that's withheld from its product, and no two of which one excludes the other.
@@ -130,8 +156,10 @@ The proofs start from the offers and products as they've been read, and end at t
 - That a safe product is found to be safe, and that the bounds are close enough to be of use. The proofs would allow a tool that never said "safe".
 - That each product listed under a dangerous stack, and not just its example, can be sold below the floor, and that no product is listed or counted under an offer that's withheld from it.
 - Which offers a plan chooses, and that giving back one that's withheld for `floor` lets its product be sold below the floor. The proofs would allow a plan that withheld every offer that isn't promised.
+- That a row changes nothing for another product that has rows of its own, and that a saved plan gives the same verdicts without the opt-out file.
 - That the lists of dangerous stacks and of pairs are complete, that a dangerous stack has no offer to spare (unless the steps ran out), and that no offer can join a group.
 - Reading the files, which includes telling a comment from a rule, and turning `group` lines into exclusions. The wording and order of the warnings, printing the findings, and the exit codes other than 0.
 - The searches and plans are compared with a separate model, on random sales with prices up to the largest allowed. With up to seven offers, it tries every purchase and every order. With up to 150, of which up to sixteen suit the product, it works out the lowest price of every stack.
 - Size. One test has 200 offers and 100,000 products. On four cores, a random sale of 300 offers against that many took 4 seconds. With 1,000 offers it left about 1% of products undecided, and a hundred times the steps settled only half of those. `--steps` doesn't limit the search for pairs, which grows with the products times the square of the offers for each. If some 150 offers all stack on one product, `groups` needs more than its usual steps to list even one group.
 - The speed of `plan`, which depends on how many offers each product can have. On four cores, with 200 random offers and 100,000 products, it took 4 seconds where most offers were for one category, and 50 where 40% were for the whole catalog. With all 200 for the whole catalog, it took 13 seconds for every 5,000 products.
+- The size of a plan with opt-outs. Opting 100,000 products out of 200 offers that all suit them makes 20 million rows. `check` took under a second, `plan --csv` 3 seconds and 0.7 GB, and `plan --json` 6 seconds and 3.9 GB.

@@ -1,0 +1,3 @@
+sku,offer
+EARBUDS,bank-offers
+KURTA,all
