@@ -135,18 +135,39 @@ The first `#` outside quotes on a line starts a comment if only white space come
 Put a name in double quotes if it has a comma, a `#` or a quote, and double each quote inside it, as in `"tv/32"""`.
 
 ## How sure it is
-The proofs start from the offers and products as they've been read, and end at the findings and the exit code. src/checkout.stet says what they mean by qualifying, excluding and "safe", so that's the file to compare with your checkout. They take it that no purchase gets an offer that's withheld from its product.
+The proofs start from the offers and products as they've been read, and end at the findings and the exit code. So they can't tell that a rule or a product is missing or mistyped. src/checkout.stet says what they mean by qualifying, excluding and "safe", so that's the file to compare with your checkout.
+
+**With `plan` or `--withhold`, "safe" holds only if the checkout withholds the same offers.** The checkout doesn't know the opt-out file, so to check what it will really do, give `check` the saved plan alone.
 
 **Proved**
-- If `check` or `groups` finds a product safe, no purchase of it costs less than its floor, on any day of the sale, with any payment method, and whatever the offers and their order. `check` exits with 0 only if that's so of every product, `plan` only if it's so of every product with the plan in force, and `groups` only if it's so of the one that you name.
-- With a plan in force, each product either can't be sold below its floor, or has only promised offers left. That's so however few the steps.
-- Neither a plan nor a `--withhold` file withholds a promised offer, and a plan keeps all that was already withheld. Its rows are just the offers that its report takes to be withheld. Writing them out and reading them back is only tested.
-- Once a group or `all` is withheld from a product, no purchase of it gets any of those offers that isn't promised. That withholds no other offer, and none that isn't for the product or doesn't run during the sale. A product whose sku is in no row is left as it was. Matching each row to its group and its product is only tested.
-- Without `--allow-warnings`, all three commands exit with 0 only if they have no warnings. They have none exactly when no rule file was found empty, no unknown sku was found in a `--withhold` file, the sale has an offer, each offer runs during the sale and is for some product (even if it's withheld from it), and each category that it names has a product. Finding the empty files and the unknown skus is only tested.
-- No order of a group's offers, or of some of them, takes off more than the most that `groups` works out for it, even if the steps ran out. If the list of groups is finished, each purchase's offers are all in one of them.
+
+*Safe products*
+- If a product is found safe, no purchase of it costs less than its floor, on any day of the sale, with any payment method, and whatever the offers and their order.
+- `check` and `plan` exit with 0 only if every product is safe, and `groups` only if the one that you name is.
+- If the search for a product's dangerous stacks runs out of steps or stops at `--max-stacks`, it's marked as unfinished. Neither that product nor the sale is then called safe.
+
+*Examples*
 - Each example purchase is on a day of the sale, by one of its payment methods, and qualifies for all the offers that it names. It names none twice, none that's withheld from its product, and no two of which one excludes the other.
 - Each discount in an example comes off the price that the one before it left. It's in whole paise under the sale's rounding, and is no more than its cap or that price.
-- A search that ran out of steps, or stopped at `--max-stacks`, is marked as unfinished, and `check` then gives neither that product nor the sale the verdict "safe". `groups` gives it only if it listed every group and each one's bound keeps to the floor.
+
+*The `groups` command*
+- No order of a listed group's offers, or of some of them, takes off more than its "at most" figure, even if the steps ran out.
+- If the list is finished, each purchase's offers are all in one of its groups. The product is called safe only if the list is finished and each group's figure keeps to the floor.
+
+*Plans and withheld offers*
+- With a plan in force, each product either can't be sold below its floor, or has only promised offers left. That's so however few the steps.
+- Neither a plan nor a `--withhold` file withholds a promised offer.
+- A plan keeps all that was already withheld. Its rows are just the offers that its report takes to be withheld.
+- `--withhold` changes nothing for a product whose sku is in no row.
+- Withholding a group or `all` from a product takes away just those of its offers that the product could have had and that aren't promised. That your file's row really does this, for the right group and product, is only tested.
+
+*Warnings*
+- Without `--allow-warnings`, a command exits with 0 only if it has no warnings.
+- There's a warning exactly when one of these is so:
+  - A rule file was found empty, or an unknown sku was found in a `--withhold` file. Finding those is only tested.
+  - The sale has no offers.
+  - An offer's dates are outside the sale, or it's for no product. An offer that's only withheld gets no warning.
+  - An offer names a category that has no products.
 
 **Checked on every run**
 - Each stack, group and pair that's printed has an example purchase. A dangerous stack's is below the floor, and a pair's has two prices. If not, the program stops.
@@ -155,8 +176,9 @@ The proofs start from the offers and products as they've been read, and end at t
 **Only tested**
 - That a safe product is found to be safe, and that the bounds are close enough to be of use. The proofs would allow a tool that never said "safe".
 - That each product listed under a dangerous stack, and not just its example, can be sold below the floor, and that no product is listed or counted under an offer that's withheld from it.
-- Which offers a plan chooses, and that giving back one that's withheld for `floor` lets its product be sold below the floor. The proofs would allow a plan that withheld every offer that isn't promised.
-- That a row changes nothing for another product that has rows of its own, and that a saved plan gives the same verdicts without the opt-out file.
+- Which offers a plan chooses, the reason that it gives for each, and that giving back one that's withheld for `floor` lets its product be sold below the floor. The proofs would allow a plan that withheld every offer that isn't promised.
+- That each `--withhold` row takes effect, and withholds just what it names from just its own product. The proofs would allow a row to be ignored, or to withhold too much.
+- That a saved plan reads back as it was written, and gives the same verdicts without the opt-out file.
 - That the lists of dangerous stacks and of pairs are complete, that a dangerous stack has no offer to spare (unless the steps ran out), and that no offer can join a group.
 - Reading the files, which includes telling a comment from a rule, and turning `group` lines into exclusions. The wording and order of the warnings, printing the findings, and the exit codes other than 0.
 - The searches and plans are compared with a separate model, on random sales with prices up to the largest allowed. With up to seven offers, it tries every purchase and every order. With up to 150, of which up to sixteen suit the product, it works out the lowest price of every stack.
