@@ -507,6 +507,42 @@ test "a second --withhold adds to the first" with scenarios {
   })
 }
 
+test "a second --sku doesn't replace the first" with scenarios {
+  with_toy("offer A\ndiscount 200\n", () => {
+    write_catalog("P,toys,1000,900\nQ,toys,1000,500\n")
+    expect_repeat("groups c.csv r.offers --sku P --sku Q", "--sku")
+    expect_repeat("groups c.csv r.offers --sku=P --json --sku=Q", "--sku")
+    expect_repeat("check c.csv r.offers --steps 0 --steps 100", "--steps")
+    expect_repeat("--steps 0 check c.csv r.offers --steps 100", "--steps")
+  })
+}
+
+test "any option but --withhold is refused twice, even with the same value" with scenarios {
+  common: List<Text> = ["--json", "--all", "--allow-warnings", "--steps 99"]
+  commands = [
+    ("check", common + ["--max-stacks 5"]),
+    ("groups --sku P", common),
+    ("plan", common + ["--max-stacks 5", "--csv"]),
+  ]
+
+  with_toy("offer A\ndiscount 200\n", () => {
+    for (command, options) in commands {
+      for option in options {
+        expect run_command("{command} c.csv r.offers {option}").exit_code == 0
+        expect_repeat("{command} {option} c.csv r.offers {option}", option.cut(' ').0)
+      }
+    }
+
+    expect_repeat("groups c.csv r.offers --sku P --sku P", "--sku")
+  })
+}
+
+fn expect_repeat(command: Str, option: Str) {
+  refused = run_command(command)
+  expect refused.exit_code == 2 and refused.stdout.is_empty()
+  expect refused.stderr.contains("{option} was given twice")
+}
+
 test "unknown skus are warned of last, and count like any warning" with scenarios {
   with_toy("offer A\ndiscount 30%\n", () => {
     write_file("w.csv", "sku,offer\nZ,A\nP,A\nGONE,A\nZ,A\n")
