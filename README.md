@@ -42,6 +42,8 @@ A purchase is one unit of one product, on one day of the sale, with one payment 
 | `--csv` | Makes `plan` print its rows as CSV, and its report on standard error. It can't be used with `--json` |
 | `--withhold FILE` | Withholds offers from products, as a saved plan or a file of opt-outs says. It may be repeated |
 
+Any other option that's given twice is refused, even with the same value. That includes `--sku`, so run `groups` once for each product.
+
 It exits with 0 if every product is safe and there are no warnings, 1 if a floor can be broken, 2 for bad input or lost output, and 3 if no breach was found but some product is undecided. If all that's wrong is a warning, it prints its report, says why on standard error, and exits with 4.
 
 ## Plan, save, check

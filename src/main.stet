@@ -65,6 +65,20 @@ Check is cli.Cli
 Plan is cli.Cli
 Groups is cli.Cli { sku as "--sku SKU" }
 
+// cli.read's `reject_repeats` would let a flag be given twice. It accepts no value that looks like
+// an option, so each such word before `--` is one.
+fn repeated_option() -> Text? {
+  var seen = Set<Text>()
+  for word in Env.args() {
+    if word == "--" { break }
+
+    (name, _) = word.cut('=')
+    if name.starts_with("--") and name != "--withhold" and not seen.add(name) { return name }
+  }
+
+  none
+}
+
 fn read_source(file: cli.File) -> Source {
   text = io.read_text(file.path()) catch e { fail Mistake { message: "{e.unquoted()}" } }
   Source { name: file.text(), text }
@@ -197,6 +211,10 @@ fn main() -> u8 {
   }
 
   options = cli.read<Options>("stackcheck") catch e { return cli.report(e) }
+  if repeated_option() is some(name) {
+    return cli.report(cli.invalid("stackcheck", "{system.unquoted_line(name)} was given twice"))
+  }
+
   code = run(options) catch mistake {
     return io.report(exit_trouble, "stackcheck: {system.unquoted_line(mistake.message)}")
   }

@@ -537,6 +537,16 @@ test "any option but --withhold is refused twice, even with the same value" with
   })
 }
 
+test "a value or a file that looks like an option isn't a repeat" with scenarios {
+  with_toy("offer A\ndiscount 200\n", () => {
+    write_catalog("--all,toys,1000,500\n")
+    write_file("--all", "offer B\ndiscount 200\n")
+    write_file("w.csv", "sku,offer\n")
+    options = "--all --sku=--all --withhold=w.csv --withhold=w.csv"
+    expect run_command("groups {options} -- c.csv r.offers --all").exit_code == 0
+  })
+}
+
 fn expect_repeat(command: Str, option: Str) {
   refused = run_command(command)
   expect refused.exit_code == 2 and refused.stdout.is_empty()
