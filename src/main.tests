@@ -251,6 +251,36 @@ test "a # doesn't merge two groups into one" with scenarios {
   })
 }
 
+test "a group called none or - doesn't hide a stack" with scenarios {
+  with_toy(two_in_groups("None", "none"), () => {
+    expect run_command("check c.csv r.offers")
+      == refusal("r.offers:6: a group can't be called none")
+  })
+
+  with_toy(two_in_groups("banks", "coupons, -"), () => {
+    expect run_command("plan c.csv r.offers --csv")
+      == refusal("r.offers:9: a group can't be called -")
+  })
+}
+
+test "any other placeholder is a real group" with scenarios {
+  report = """
+    Checked 2 offers against 1 product, rounding discounts half-up.
+        0  can be sold below the floor
+        0  undecided
+        1  safe
+
+    """
+
+  with_toy(two_in_groups("n/a, none-stacking", "n/a, bank-offers"), () => {
+    expect run_command("check c.csv r.offers") == CommandResult { stdout: report }
+  })
+}
+
+fn two_in_groups(first: Str, second: Str) -> Text {
+  "offer A\ndiscount 15%\ngroup {first}\noffer B\ndiscount 15%\ngroup {second}\n"
+}
+
 test "a # can be in a quoted name, or start a comment" with scenarios {
   rules = """
     #note
