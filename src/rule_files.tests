@@ -176,3 +176,35 @@ test "names that look alike are the same name, wherever they're written" (seed: 
   expect a.payments == ["gift card"]
   expect sale.are_exclusive(a, b) and sale.are_exclusive(a, c) and not sale.are_exclusive(b, c)
 }
+
+// Writes a name in some case, with invisible characters, and perhaps in quotes.
+fn respell(edit rng: random.Rng, name: Str) -> Text {
+  var written = ""
+  for char in name.chars {
+    written.add(if rng.below(2) == 0 { "{char}" } else { "{char}".upper_ascii() })
+    if rng.below(4) == 0 { written.add("\u{200b}") }
+  }
+
+  disguise(edit rng, if rng.below(2) == 0 { "_{written}_" } else { "\"_{written}\"" })
+}
+
+test "however it's written, a group's name is refused or keeps its offers apart" (seed: u64) {
+  var rng = random.new(seed)
+  refused = ["all", "none", "-"]
+  for name in refused[..] + ["n/a", "no", "nil", "nones", "none-stacking", "--", "–", "0"] {
+    var groups = ["bank", "coupon"][..rng.below(3)].map(other => "{other}")
+    groups.insert(rng.below(groups.size + 1), respell(edit rng, name))
+    (in_a, in_b) = ("group {groups.join(",")}", "group {respell(edit rng, name)}")
+    if refused.has(name) {
+      expect mistake_in("offer A\ndiscount 5\n{in_a}") == "team:3: a group can't be called {name}"
+    } else {
+      expect are_exclusive(in_a, in_b)
+    }
+  }
+}
+
+test "an offer may be called none" {
+  [a, b] = parse_offers("offer None\ndiscount 5\noffer B\ndiscount 5\nexcludes none").offers
+    else panic("there are two offers")
+  expect sale.are_exclusive(a, b)
+}
