@@ -44,7 +44,8 @@
 - "Offers to withhold" includes the rows that were given. Its count of searches that ran out is a count of rows.
 - A `--withhold` file is refused if it's empty, lacks one of its two columns or repeats one, or has a blank sku or offer. An unknown name or a promised offer is refused even in a row whose sku is unknown.
 - Names, categories and payment methods ignore case, invisible characters, and the kind and number of spaces between two words. A sku doesn't.
-- An unknown keyword, payment method or excluded name is refused. So are a repeated offer or sku, a repeat of one of the catalog's four columns, an offer or group called `all`, a group with an offer's name, and a catalog with no products.
+- An unknown keyword, payment method or excluded name is refused. So are a repeated offer or sku, a repeat of one of the catalog's four columns, an offer called `all`, a group with an offer's name, and a catalog with no products.
+- The names that a group can't have match as other names do, so `None` is refused too. An offer may be called `none` or `-`.
 - After a rule, a no-break space beside a `#` doesn't count as a space, so the file is refused.
 - Lines end with LF or CR LF. In a rule file, any other line break within a line is refused, even in a comment.
 - An amount has at most two decimals and is at most ₹1 lakh crore. Its commas may be Indian or Western. A percentage has at most two decimals and is at most 100.

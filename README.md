@@ -132,6 +132,8 @@ An offer is a line `offer NAME`, and then any of these lines, once each. Only `d
 | `group bank-offers` | A purchase gets at most one offer from each group |
 | `excludes CARD10, coupons` or `excludes all` | Never with these offers or groups. It's enough for one side to say so |
 
+**An offer that's in no group has no `group` line.** A group called `none`, `-` or `all` is refused. Any other name, such as `n/a`, is a real group, so two offers that both have it are never stacked.
+
 The first `#` outside quotes on a line starts a comment if only white space comes before it, or if it has a space or tab before it and a space, a tab or the line's end after it. Otherwise the file is refused, as it is for `group bank#1`, `group bank #1` and `discount 5%# agreed`. This can't catch every slip: `group bank # 1` is still the group `bank`.
 
 Put a name in double quotes if it has a comma, a `#` or a quote, and double each quote inside it, as in `"tv/32"""`.

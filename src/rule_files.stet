@@ -14,6 +14,9 @@ const offer_keywords: List<Text> = [
 // In `excludes`, this stands for every other offer, and in a --withhold file for every offer.
 pub const all_offers = "all"
 
+// Teams write these to mean "in no group". As a real group, they'd hide their offers' stacks.
+const no_group: List<Text> = ["none", "-"]
+
 // Clauses by their keywords.
 type Section { clauses: Map<Text, Clause> = Map() }
 
@@ -97,7 +100,10 @@ fn collect_labels(drafts: [Draft]) -> Set<Text> {
   for draft in drafts {
     line = draft.body.clauses.get("group") else continue
     for group in line.keys() {
-      if group == all_offers { fail line.mistake("a group can't be called {group}") }
+      if group == all_offers or no_group.has(group) {
+        fail line.mistake("a group can't be called {group}")
+      }
+
       if offers.has(group) {
         fail line.mistake("{group} is an offer, so it can't be a group too")
       }
