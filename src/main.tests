@@ -135,6 +135,82 @@ test "groups flags a list or a price that it hasn't settled" with scenarios {
   })
 }
 
+// Has a ₹1,000 product with a floor of ₹500, and offers of ₹10 whose payment methods overlap.
+fn with_overlaps(count: Size, other_offers: Str, scene: fn()) {
+  by_turns = List.filled_by(count, n => {
+    "offer O{n}\ndiscount 10\npayments upi, {if n % 2 == 0 { "card" } else { "wallet" }}\n"
+  })
+
+  with_tool(() => {
+    write_catalog("P,toys,1000,500\n")
+    write_file(
+      "r.offers",
+      "sale 2027-10-25 to 2027-10-31\naccepts upi, card, wallet\nrounding down\n"
+        + by_turns.join("")
+        + other_offers,
+    )
+    scene()
+  })
+}
+
+// The lines of a receipt for these offers of ₹10, with their columns closed up.
+fn tens_off(price: Int, ids: [Int]) -> Text {
+  List
+    .filled_by(ids.size, at => {
+      "O{ids[at]} ₹10.00 off -₹10.00 ₹{price - 10 * (at + 1)}.00\n"
+    })
+    .join("")
+}
+
+fn closed_up(report: Str) -> Text {
+  report.lines().map(line => "{line.words().list().join(" ")}\n").join("")
+}
+
+test "48 offers whose payment methods overlap are one group" with scenarios {
+  ids = List.filled_by(48, n => n)
+  report = """
+    == Groups that can apply together: 1 ==
+
+    {ids.map(n => "O{n}").join(" + ")} takes off at most ₹480.00.
+    For example, P on 2027-10-25, paid by upi:
+    list price ₹1,000.00
+    {tens_off(1000, ids)}
+    P, with a floor of ₹500.00, is safe.
+
+    """
+
+  with_overlaps(48, "", () => {
+    found = run_command("groups c.csv r.offers --sku P")
+    expect found.exit_code == 0 and closed_up(found.stdout) == report
+  })
+}
+
+test "overlapping payment methods don't hide an offer that breaks the floor" with scenarios {
+  ids = List.filled_by(24, n => n)
+  for_wallets = ids.filter(n => n % 2 == 1)
+  report = """
+    == Groups that can apply together: 2 ==
+
+    {for_wallets.map(n => "O{n}").join(" + ")} + BIG takes off at most ₹720.00.
+    For example, P on 2027-10-25, paid by wallet:
+    list price ₹1,000.00
+    BIG 60% off -₹600.00 ₹400.00
+    {tens_off(400, for_wallets)}That's ₹220.00 below its floor of ₹500.00.
+
+    {ids.map(n => "O{n}").join(" + ")} takes off at most ₹240.00.
+    For example, P on 2027-10-25, paid by upi:
+    list price ₹1,000.00
+    {tens_off(1000, ids)}
+    P, with a floor of ₹500.00, can be sold below the floor.
+
+    """
+
+  with_overlaps(24, "offer BIG\ndiscount 60%\npayments wallet\n", () => {
+    found = run_command("groups c.csv r.offers --sku P")
+    expect found.exit_code == 1 and closed_up(found.stdout) == report
+  })
+}
+
 test "groups prints a bound as the most that's taken off, and not its example" with scenarios {
   with_tool(() => {
     // These leave ₹20.16 of ₹80 in any order, and the bound allows a paisa for each rounding.
