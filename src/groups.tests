@@ -1,3 +1,4 @@
+import random
 import ./fixtures { offers, product }
 import ./model
 
@@ -62,4 +63,75 @@ test "the groups of a large sale and their prices are the model's" (seed: u64) {
     expect group.is_exact()
     expect group.lowest_possible == lowest[group.cheapest.offers.map(id => Int(id)).sorted()]
   }
+}
+
+// An offer on side 1 excludes every offer on side 2, and one on side 0 takes no part in that.
+data Drawn { rupees: Int, methods: List<Int>, side: Int }
+
+// Draws two to five dozen offers that make at most eight groups. There are up to four main
+// methods, and on either side, any other is only for offers that take one of those.
+fn draw_offers(edit rng: random.Rng, method_count: Size) -> List<Drawn> {
+  var methods = List.filled_by(method_count, method => method)
+  rng.shuffle(edit methods)
+  mains = methods.first_items(1 + rng.below(4))
+  (gap_odds, sided_percent) = (2 + rng.below(6), [0, 5, 60][rng.below(3)])
+  var drawn = List.filled_by(24 + rng.below(37), _ => {
+    sure = mains[rng.below(mains.size)]
+    Drawn {
+      rupees: 1 + rng.below(20),
+      methods: mains.filter(method => method == sure or rng.below(gap_odds) > 0),
+      side: if rng.below(100) < sided_percent { 1 + rng.below(2) } else { 0 },
+    }
+  })
+
+  for method in methods[mains.size..] {
+    (first, second) = (mains[rng.below(mains.size)], mains[rng.below(mains.size)])
+    for edit offer in drawn {
+      is_allowed = (offer.side == 2 or offer.methods.has(first))
+        and (offer.side == 1 or offer.methods.has(second))
+      if is_allowed and rng.below(gap_odds) > 0 { offer.methods.push(method) }
+    }
+  }
+
+  if rng.below(3) == 0 { drawn.sorted_by(offer => offer.methods.sorted()) } else { drawn }
+}
+
+fn rule_file(drawn: [Drawn], method_count: Size) -> Text {
+  accepted = List.filled_by(method_count, method => "m{method}").join(", ")
+  rivals = List.filled_by(drawn.size, id => id).filter(id => drawn[id].side == 2)
+  var text = "sale 2027-10-10\naccepts {accepted}\nrounding down\n"
+  for id, offer in drawn {
+    text.add("offer o{id}\ndiscount {offer.rupees}\n")
+    text.add("payments {offer.methods.map(method => "m{method}").join(", ")}\n")
+    if offer.side == 1 and not rivals.is_empty() {
+      text.add("excludes {rivals.map(rival => "o{rival}").join(", ")}\n")
+    }
+  }
+
+  text
+}
+
+test "a few dozen offers with only a few groups are decided with the usual steps" (seed: u64) {
+  var rng = random.new(seed)
+  method_count = [3, 4, 6, 12, 40][rng.below(5)]
+  drawn = draw_offers(edit rng, method_count)
+
+  // A purchase can have all the offers for its method, apart from those on one side.
+  ids = List.filled_by(drawn.size, id => id)
+  var fullest = Set<List<Int>>()
+  for method in 0..method_count {
+    for left_out in [1, 2] {
+      fullest.add(ids.filter(id => drawn[id].methods.has(method) and drawn[id].side != left_out))
+    }
+  }
+
+  largest = fullest.keys().filter(
+    stack => not fullest.any(other => other.size > stack.size and stack.all(id => other.has(id)))
+  )
+  most_off = largest.map(stack => stack.sum(id => drawn[id].rupees)).max() else 0
+  spare = rng.below(2)
+  stacking = fixtures.stacking_of(rule_file(drawn, method_count))
+  found = survey(stacking, product("2000", "{2001 - most_off - spare}"), 1_000_000)
+  expect found.has_every_group and found.stacks() == largest.sorted()
+  expect found.verdict() == if spare == 1 { :safe } else { :breaks_floor }
 }
