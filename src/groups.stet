@@ -138,6 +138,9 @@ fn Search.visit(edit self, chosen: [OfferId], candidates: [OfferId], passed: [Of
     (old @found).is_prefix_of(@found) and is_covered(sale, eligible, @found, chosen)
   }
 
+  // There's no new group here. The pivot can't tell that if the offers' payment methods differ.
+  if @stacking.always_leaves_room(chosen, candidates, passed) { return }
+
   joiners = candidates + passed
   @budget.spend(chosen.size + joiners.size * candidates.size)
   pivot = joiners.min_by(joiner => candidates.count(id => @may_keep_out(id, joiner))) else {

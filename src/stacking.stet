@@ -91,6 +91,23 @@ pub fn Stacking.additions(self, stack: [OfferId], candidates: [OfferId]) -> List
   candidates.filter(candidate => @can_join(stack, shared, candidate))
 }
 
+// Returns true if, whichever candidates are added to this stack, one of `others` can still join.
+// It asks that of one payment method at a time, so it may return false even then.
+pub fn Stacking.always_leaves_room(
+  self,
+  stack: [OfferId],
+  candidates: [OfferId],
+  others: [OfferId],
+) -> Bool {
+  if others.is_empty() { return false }
+
+  @shared_payments(stack).iter().all(method => {
+    in_reach = stack + candidates.filter(id => @payments[id].has(method))
+    shared = @shared_payments(in_reach)
+    others.any(other => @can_join(in_reach, shared, other))
+  })
+}
+
 fn Stacking.shared_payments(self, stack: [OfferId]) -> BitSet {
   require stack.size > 0
   claim every method: Int { result.has(method) == all_take(@sale, stack, method) }
