@@ -135,3 +135,19 @@ test "a few dozen offers with only a few groups are decided with the usual steps
   expect found.has_every_group and found.stacks() == largest.sorted()
   expect found.verdict() == if spare == 1 { :safe } else { :breaks_floor }
 }
+
+test "sixty payment methods that add no group don't use up the steps" (seed: u64) {
+  var rng = random.new(seed)
+  others = List.filled_by(60, method => method + 2)
+  var drawn = List.filled_by(60, _ => {
+    Drawn { rupees: 1, methods: others.filter(_ => rng.below(8) > 0) + [0, 1], side: 0 }
+  })
+
+  // The last two offers exclude each other, and each takes just one of the first two methods.
+  for side in [1, 2] {
+    drawn[57 + side] = Drawn { rupees: 1, methods: others + [side - 1], side }
+  }
+
+  found = survey(fixtures.stacking_of(rule_file(drawn, 62)), product("100", "41"), 1_000_000)
+  expect found.groups.size == 2 and found.verdict() == :safe
+}
