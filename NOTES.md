@@ -34,7 +34,7 @@
 - Pairs don't change the exit code.
 - `check` lists first the stacks that affect the most products. Its example is the deepest breach that it came across, which needn't be the cheapest order. `groups` looks for that.
 - If the steps run out just after a product's first breach is found, that stack is still reported, and may have offers to spare.
-- In `groups`, listing the groups gets `--steps`, and their orders share as many again. So it and `check` can differ in what they leave undecided.
+- In `groups`, finding the payment methods that matter gets `--steps`, and so does listing the groups. Their orders share as many again. So it and `check` can differ in what they leave undecided.
 - In a `priority` line, `promised` ignores case.
 - If `plan` finds that a product's list price or promised offers break its floor, all its other offers are withheld for `floor`.
 - If `plan` keeps any offer that isn't promised, `check` with the same `--steps` calls that product safe.

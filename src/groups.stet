@@ -2,6 +2,7 @@
 // that each leaves. A group is one that no other offer can join, so every stack is part of one.
 part proofs/groups
 
+import bitset { BitSet }
 import ./budget { Budget, OutOfSteps, Steps }
 import ./catalog { Product }
 import ./checkout { accepts, is_part_of, is_safe, price_paid }
@@ -9,6 +10,7 @@ import ./compatibility { all_take, can_meet, is_stack, takes }
 import ./floors { Verdict }
 import ./money { Paise }
 import ./ordering { Order, keeps_to }
+import ./payments
 import ./sale { OfferId, Purchase, Sale }
 import ./stacking { Stacking }
 
@@ -66,7 +68,8 @@ pub fn Survey.verdict(self) -> Verdict {
   if @has_every_group { :safe } else { :undecided }
 }
 
-// Listing the groups may take `steps`, and their orders then share as many again.
+// Narrowing the payment methods and listing the groups may each take `steps`, and the groups'
+// orders then share as many again.
 pub fn survey(stacking: Stacking, product: Product, steps: Steps) -> Survey {
   claim if result.has_every_group { list_groups returned (_, true) }
   claim result.sale == stacking.sale and result.product == product
@@ -88,7 +91,8 @@ fn list_groups(stacking: Stacking, product: Product, steps: Steps) -> (List<List
   claim if result.1 { cover_every_purchase(result.0, stacking.sale, product) }
 
   eligible = stacking.offers_for(product)
-  var search = Search { stacking, budget: Budget(steps), eligible: proof_only(eligible) }
+  methods = payments.needed_for(stacking, eligible, steps)
+  var search = Search { stacking, methods, budget: Budget(steps), eligible: proof_only(eligible) }
   search.visit([], eligible, []) catch OutOfSteps(_) { return (search.found, false) }
 
   (search.found, true)
@@ -120,6 +124,7 @@ fn measure(stacking: Stacking, price: Paise, stack: [OfferId], steps: Steps) -> 
 
 type Search {
   stacking: read Stacking,
+  methods: BitSet,  // Every stack can be paid by one of these.
   budget: Budget,
   found: List<List<OfferId>> = [],
   eligible: ProofOnly<List<OfferId>>,  // All of the product's offers.
@@ -138,8 +143,7 @@ fn Search.visit(edit self, chosen: [OfferId], candidates: [OfferId], passed: [Of
     (old @found).is_prefix_of(@found) and is_covered(sale, eligible, @found, chosen)
   }
 
-  // There's no new group here. The pivot can't tell that if the offers' payment methods differ.
-  if @stacking.always_leaves_room(chosen, candidates, passed) { return }
+  if @has_nothing_new(chosen, candidates, passed) { return }
 
   joiners = candidates + passed
   @budget.spend(chosen.size + joiners.size * candidates.size)
@@ -179,6 +183,24 @@ fn Search.visit(edit self, chosen: [OfferId], candidates: [OfferId], passed: [Of
   }
 
   proof pivot_covers_the_rest(sale, eligible, @found, chosen, joiners, done, pivot)
+}
+
+// Returns true if, for each payment method, one of `passed` can join all that's in reach. The pivot
+// can't see that if the offers' methods differ, and would try every subset of them.
+fn Search.has_nothing_new(
+  self,
+  chosen: [OfferId],
+  candidates: [OfferId],
+  passed: [OfferId],
+) -> Bool {
+  if passed.is_empty() { return false }
+
+  var methods = @stacking.shared_payments(chosen)
+  methods.retain_all(@methods)
+  methods.list().all(method => {
+    in_reach = chosen + candidates.filter(id => @stacking.is_paid_by(id, method))
+    @stacking.has_joiner(in_reach, passed)
+  })
 }
 
 fn Search.may_keep_out(self, id: OfferId, pivot: OfferId) -> Bool {

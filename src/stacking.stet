@@ -64,6 +64,12 @@ pub fn Stacking.can_pair(self, a: OfferId, b: OfferId) -> Bool {
   not @clashes[a].has(b)
 }
 
+pub fn Stacking.is_paid_by(self, id: OfferId, method: Size) -> Bool {
+  claim result == takes(@sale, id, method)
+
+  @payments[id].has(method)
+}
+
 // Whether adding `id` to a stack can rule out a payment method that `other` takes.
 pub fn Stacking.narrows_payments(self, id: OfferId, other: OfferId) -> Bool {
   claim result == any method in 0..@sale.payments.size {
@@ -91,24 +97,16 @@ pub fn Stacking.additions(self, stack: [OfferId], candidates: [OfferId]) -> List
   candidates.filter(candidate => @can_join(stack, shared, candidate))
 }
 
-// Returns true if, whichever candidates are added to this stack, one of `others` can still join.
-// It asks that of one payment method at a time, so it may return false even then.
-pub fn Stacking.always_leaves_room(
-  self,
-  stack: [OfferId],
-  candidates: [OfferId],
-  others: [OfferId],
-) -> Bool {
-  if others.is_empty() { return false }
+// Whether one of `others` pairs with each of these offers, and shares a payment method with them
+// all. They needn't be a stack.
+pub fn Stacking.has_joiner(self, offers: [OfferId], others: [OfferId]) -> Bool {
+  require offers.size > 0
 
-  @shared_payments(stack).iter().all(method => {
-    in_reach = stack + candidates.filter(id => @payments[id].has(method))
-    shared = @shared_payments(in_reach)
-    others.any(other => @can_join(in_reach, shared, other))
-  })
+  shared = @shared_payments(offers)
+  others.any(other => @can_join(offers, shared, other))
 }
 
-fn Stacking.shared_payments(self, stack: [OfferId]) -> BitSet {
+pub fn Stacking.shared_payments(self, stack: [OfferId]) -> BitSet {
   require stack.size > 0
   claim every method: Int { result.has(method) == all_take(@sale, stack, method) }
 
