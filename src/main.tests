@@ -839,6 +839,32 @@ test "a plan is saved as CSV, checked later, and kept by the next plan" with sce
   })
 }
 
+test "a list of categories matches whole levels, and so does except" with scenarios {
+  rules = """
+    offer A
+     discount 100
+     categories fashion/brand2, fashion/brand1, fashion/brand, fashion/brand1/shoes
+     except fashion/brand1/bags
+    """
+
+  rows = """
+    ONE,Fashion/Brand1,1000,950
+    TEN,fashion/brand10,1000,950
+    SHOE,fashion/brand1/shoes,1000,950
+    BAG,fashion/brand1/bags/tote,1000,950
+    TWO,fashion/brand2/bags,1000,950
+    TOP,fashion,1000,950
+    """
+
+  with_toy(rules, () => {
+    write_catalog(rows)
+    planned = run_command("plan c.csv r.offers --csv")
+    expect planned.exit_code == 4
+    expect planned.stdout == "sku,offer,team,reason\nONE,A,,floor\nSHOE,A,,floor\nTWO,A,,floor\n"
+    expect planned.stderr.contains("A names fashion/brand, which has no products")
+  })
+}
+
 test "a plan that withholds nothing is a header alone, or an empty list" with scenarios {
   with_toy("offer A\n discount 15%\n group deals\noffer B\n discount 20%\n group deals\n", () => {
     write_file("w.csv", "sku,offer,team,reason\n")
