@@ -2,6 +2,7 @@
 import ./names
 
 pub type Category { pub readonly levels: List<Text> }
+  claim @levels.size > 0
 
 // Returns none if a level is blank.
 pub fn parse(text: Str) -> Category? {

@@ -46,6 +46,7 @@ pub fn Days.has(self, date: Date) -> Bool { @first <= date <= @last }
 
 pub fn Days.overlaps(self, other: Days) -> Bool { @first <= other.last and other.first <= @last }
 
+// This reads the offer's whole lists, so to go through a catalog, use a Coverage.
 pub fn Offer.covers(self, product: Product) -> Bool {
   claim result == checkout.is_for(self, product)
 
@@ -64,11 +65,6 @@ pub fn Sale.allows(self, purchase: Purchase) -> Bool {
   claim result == checkout.is_in_sale(purchase, self)
 
   @days.has(purchase.date) and @payments.has(purchase.payment)
-}
-
-// Whether some purchase of the product can have this offer, unless it's withheld.
-pub inline fn Sale.can_give(self, offer: Offer, product: Product) -> Bool {
-  offer.days.overlaps(@days) and offer.covers(product)
 }
 
 fn Offer.refuses(self, other: Offer) -> Bool {

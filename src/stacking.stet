@@ -6,6 +6,7 @@ import ./bound
 import ./catalog { Product }
 import ./checkout { discount_of, discounts_of, is_drawn_from, is_part_of, price_paid }
 import ./compatibility { all_take, can_meet, is_stack, meet_in_pairs, takes }
+import ./coverage { Coverage }
 import ./discount { Discount }
 import ./money { Paise }
 import ./sale { Offer, OfferId, Sale, are_exclusive }
@@ -14,6 +15,7 @@ pub type Stacking {
   pub readonly sale: Sale,
   clashes: List<BitSet>,   // For each offer, those that it never shares a purchase with.
   payments: List<BitSet>,  // For each offer, the positions of the sale's methods that it takes.
+  coverage: Coverage,
 }
   claim @clashes.size == @sale.offers.size and @payments.size == @sale.offers.size
   claim every a, rivals in @clashes {
@@ -34,7 +36,7 @@ pub fn Stacking.new(take sale: Sale) -> Stacking {
   clashes = sale.offers.map(offer => positions_where(sale.offers, other => clash(offer, other)))
   payments =
     sale.offers.map(offer => positions_where(sale.payments, each => offer.payments.has(each)))
-  Stacking { sale, clashes, payments }
+  Stacking { coverage: Coverage(sale.offers), sale, clashes, payments }
 }
 
 fn positions_where<T>(items: [T], is_wanted: fn(T) -> Bool) -> BitSet {
@@ -135,6 +137,7 @@ pub fn Stacking.offers_for(self, product: Product) -> List<OfferId> {
   claim every id in result { is_stack(@sale, [id]) and not product.withheld.has(id) }
   claim checkout.has_every_offer_for(result, @sale, product)
 
+  covering = @coverage.offers_for(product)
   var ids = List<OfferId>()
   for id, offer in @sale.offers {
     invariant every each in 0..id {
@@ -146,7 +149,7 @@ pub fn Stacking.offers_for(self, product: Product) -> List<OfferId> {
     }
 
     if product.withheld.has(id) { continue }
-    if @sale.can_give(offer, product) { ids.push(id) }
+    if covering.has(id) and offer.days.overlaps(@sale.days) { ids.push(id) }
   }
 
   ids

@@ -1,7 +1,9 @@
 // Finds signs that rules were lost: files that have none, and rules that are valid but have no
 // effect. An offer that's left out makes a sale look safer than it is.
+import bitset { BitSet }
 import ./catalog { Product }
 import ./checkout { is_for }
+import ./coverage { Coverage }
 import ./sale { Offer, Sale }
 import ./withholding { UnknownSku }
 
@@ -35,21 +37,50 @@ fn of_rules(sale: Sale, products: [Product]) -> List<Text> {
   var warnings = sale.empty_files.map(name => "{name} has no rules")
   if sale.offers.is_empty() { warnings.push("the sale has no offers") }
 
-  for offer in sale.offers {
+  empty_categories = categories_without(products, sale.offers)
+  idle_offers = offers_without(products, sale.offers)
+  for id, offer in sale.offers {
     for category in offer.categories + offer.exceptions {
-      if not products.any(product => category.covers(product.category)) {
+      if empty_categories.has(category.levels) {
         warnings.push("{offer.name} names {category.describe()}, which has no products")
       }
     }
 
     if not offer.days.overlaps(sale.days) {
       warnings.push("{offer.name} wasn't checked, since its dates are outside the sale")
-    } else if not products.any(product => offer.covers(product)) {
+    } else if idle_offers.has(id) {
       warnings.push("{offer.name} applies to no product")
     }
   }
 
   warnings
+}
+
+// Returns the levels of each category that an offer names, and that has none of these products.
+fn categories_without(products: [Product], offers: [Offer]) -> Set<List<Text>> {
+  named = offers.flat_map(offer => offer.categories + offer.exceptions)
+  var empty = Set.of(named.map(category => category.levels))
+  for product in products {
+    if empty.is_empty() { break }
+
+    levels = product.category.levels
+    for last in 0..levels.size { empty.swap_remove(levels[..last + 1]) }
+  }
+
+  empty
+}
+
+// Returns the offers that are for none of these products.
+fn offers_without(products: [Product], offers: [Offer]) -> BitSet {
+  coverage = Coverage(offers)
+  var idle = BitSet.new().complement(offers.size)
+  for product in products {
+    if idle.is_empty() { break }
+
+    idle.remove_all(coverage.offers_for(product))
+  }
+
+  idle
 }
 
 // Withholding an offer doesn't count as losing it, even if it's withheld from all its products.

@@ -32,7 +32,8 @@ test "lists of any length cover what's inside their categories, and warn of the 
   only = draw_paths(edit rng, 1 + rng.below(40))
   never_on = draw_paths(edit rng, 1 + rng.below(20))
   paths = draw_paths(edit rng, 1 + rng.below(60))
-  sale = offers(["5; categories {only.join(",")}; except {never_on.join(",")}"]).sale
+  stacking = offers(["5; categories {only.join(",")}; except {never_on.join(",")}"])
+  sale = stacking.sale
   rows = List.filled_by(paths.size, at => "P{at},{paths[at]},9,0\n")
   products = fixtures.products_of("sku,category,price,floor\n{rows.join("")}")
 
@@ -41,6 +42,7 @@ test "lists of any length cover what's inside their categories, and warn of the 
   })
 
   expect products.map(each => sale.offers[0].covers(each)) == covered
+  expect products.map(each => stacking.offers_for(each).has(0)) == covered
 
   unused = (only + never_on).filter(outer => not paths.any(path => is_inside(path, outer)))
   var expected = unused.map(path => "o0 names {path}, which has no products")

@@ -1,6 +1,7 @@
 // Reads the file of --withhold, which says which offers the checkout withholds from which products.
 import ./catalog { Product }
 import ./checkout { accepts, is_for, is_promised }
+import ./coverage { Coverage }
 import ./names
 import ./rule_files { all_offers }
 import ./sale { OfferId, Purchase, Sale }
@@ -53,6 +54,7 @@ pub fn apply(files: [Source], sale: Sale, take products: List<Product>) -> Stock
   offers = sale.offers
   ids = Map.of_pairs(List.filled_by(offers.size, id => (names.key(offers[id].name), OfferId(id))))
   groups = members_by_label(sale)
+  coverage = Coverage(offers)
   var unknown = Set<UnknownSku>()
   for file in files {
     header = sheet.each_row(file, columns, row => {
@@ -61,7 +63,7 @@ pub fn apply(files: [Source], sale: Sale, take products: List<Product>) -> Stock
       if positions.get(sku) is some(at) {
         match target {
           :offer(id) => products[at].withheld.add(id)
-          :group(members) => withhold_group(edit products[at], sale, members)
+          :group(members) => withhold_group(edit products[at], sale, coverage, members)
         }
       } else {
         unknown.add(UnknownSku { file: file.name, sku })
@@ -141,7 +143,7 @@ spec fn suits(sale: Sale, id: Int, product: Product) -> Bool {
 }
 
 // A plan lists all that's withheld, so a group leaves out the offers that the product can't have.
-fn withhold_group(edit product: Product, sale: Sale, members: [OfferId]) {
+fn withhold_group(edit product: Product, sale: Sale, coverage: Coverage, members: [OfferId]) {
   claim is_narrowed(sale, old product, product)
 
   // No purchase of the product gets an offer of the group, unless it's promised.
@@ -160,13 +162,14 @@ fn withhold_group(edit product: Product, sale: Sale, members: [OfferId]) {
     }
   }
 
+  covering = coverage.offers_for(product)
   for at, id in members {
     invariant every done in members[..at] {
       product.withheld.has(done) or is_promised(sale, done) or not suits(sale, done, product)
     }
 
     offer = sale.offers[id]
-    if offer.priority is not :promised and sale.can_give(offer, product) {
+    if offer.priority is not :promised and covering.has(id) and offer.days.overlaps(sale.days) {
       product.withheld.add(id)
     }
   }
