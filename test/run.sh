@@ -49,3 +49,10 @@ expect_text err 'no such file or folder'
 
 expect_exit 0 "$PROGRAM" --help
 expect_text out usage
+
+# A plan's report can be lost without its rows.
+printf 'sku,offer,team,reason\nBALL,FLAT,,floor\n' > whole-plan
+expect_exit 0 "$PROGRAM" plan catalog rules --csv
+cmp whole-plan out
+expect_exit 2 sh -c '"$PROGRAM" plan catalog rules --csv 2> /dev/full'
+cmp whole-plan out
