@@ -210,6 +210,11 @@ fn main() -> u8 {
     }
   }
 
+  // It doesn't exit with 0 after losing output, on either stream.
+  claim if result == 0 {
+    io.with_stdout never failed _ and every Stderr.write(_) returned outcome { outcome is :done }
+  }
+
   options = cli.read<Options>("stackcheck") catch e { return cli.report(e) }
   if repeated_option() is some(name) {
     return cli.report(cli.invalid("stackcheck", "{system.unquoted_line(name)} was given twice"))
