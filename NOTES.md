@@ -19,7 +19,7 @@
 13. The file that `plan --csv` prints reads back as the same plan, whatever the names.
 14. A row for a group or `all` changes nothing for any other product.
 15. A saved plan, used alone with the same catalog and rules, gives each product the verdict that `plan` gave it.
-16. No run exits with 0 after dropping a product that `--sku` named.
+16. No run exits with 0 after dropping a product that `--sku` named, or losing part of its report.
 
 ## Other rules
 - A minimum is tested against the list price, and not the price after earlier discounts.

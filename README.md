@@ -44,7 +44,7 @@ A purchase is one unit of one product, on one day of the sale, with one payment 
 
 Any other option that's given twice is refused, even with the same value. That includes `--sku`, so run `groups` once for each product.
 
-It exits with 0 if every product is safe and there are no warnings, 1 if a floor can be broken, 2 for bad input or lost output, and 3 if no breach was found but some product is undecided. If all that's wrong is a warning, it prints its report, says why on standard error, and exits with 4.
+It exits with 0 if every product is safe and there are no warnings, 1 if a floor can be broken, 2 for bad input or lost output, and 3 if no breach was found but some product is undecided. If all that's wrong is a warning, it prints its report, says why on standard error, and exits with 4. If `plan --csv` loses its report, it still prints the whole plan, and exits with 2.
 
 ## Plan, save, check
     tmp/stackcheck plan example/catalog.csv example/*.offers

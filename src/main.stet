@@ -111,6 +111,17 @@ fn print(report: Str) {
   }
 }
 
+// The report goes to standard error, and the rows are printed even if it's lost.
+fn print_csv(rows: Str, report: Str) {
+  outcome = Stderr.write(report)
+  print(rows)
+  if outcome is :failed(reason) {
+    fail Mistake {
+      message: "the report is incomplete: {io.error("standard error", reason).text()}",
+    }
+  }
+}
+
 fn run_check(stacking: Stacking, catalog_file: Source, check: Check, options: Options) -> u8 {
   claim if succeeds and result == 0 { audit.Audit.verdict returned :safe }
   claim if succeeds and result == 0 {
@@ -182,8 +193,10 @@ fn run_plan(stacking: Stacking, catalog_file: Source, plan: Plan, options: Optio
   if options.json {
     print(json_report.of_plans(plans, found))
   } else if plan.csv {
-    io.print_error(text_report.of_plans(plans, found, options.all).trim_suffix("\n"))
-    print(csv_report.of_plans(plans, stacking.sale))
+    print_csv(
+      csv_report.of_plans(plans, stacking.sale),
+      text_report.of_plans(plans, found, options.all),
+    )
   } else {
     print(text_report.of_plans(plans, found, options.all))
   }

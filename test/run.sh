@@ -56,3 +56,12 @@ expect_exit 0 "$PROGRAM" plan catalog rules --csv
 cmp whole-plan out
 expect_exit 2 sh -c '"$PROGRAM" plan catalog rules --csv 2> /dev/full'
 cmp whole-plan out
+
+# Lost output outranks a broken floor, and a stream that's closed loses it too.
+printf 'TOP,toys,1000,1001\n' >> catalog
+expect_exit 1 "$PROGRAM" plan catalog rules --csv
+mv out whole-plan
+expect_exit 2 sh -c '"$PROGRAM" plan catalog rules --csv 2>&-'
+cmp whole-plan out
+expect_exit 2 sh -c '"$PROGRAM" plan catalog rules --csv > /dev/full'
+expect_text err 'Offers to withhold'
