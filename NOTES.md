@@ -1,8 +1,5 @@
 # Notes
 
-## Open questions
-- **Should a seller's opt-out override a promise?** The ticket says that a `--withhold` row for a group or `all` withholds every offer in it, but rule 10 says that a promised offer is never withheld. Rule 10 is kept: the row withholds the others, with no warning, and the promised offer still counts against the floor. So a product that's opted out of `all` still gets its promised offers. Refusing the row would make `all` useless in any sale that has a promise.
-
 ## Rules that must always hold
 1. Every example purchase qualifies for all the offers that it names.
 2. Every price in an example is in whole paise, under the declared rounding. No discount passes its cap, and no price falls below zero.
