@@ -3,6 +3,9 @@
 import ./checkout { accepts, excludes, is_part_of }
 import ./sale { Offer, OfferId, Purchase, Sale }
 
+// Unlike a list in code, this has no limit on its size, so there's always room for one more.
+pub spec data Offers { ids: List<OfferId> }
+
 pub spec fn can_meet(sale: Sale, a: Int, b: Int) -> Bool {
   sale.offers.get(a) is some(first)
     and sale.offers.get(b) is some(second)
@@ -38,6 +41,14 @@ pub spec fn meet_in_pairs(sale: Sale, offers: [OfferId]) -> Bool {
 
 pub spec fn all_take(sale: Sale, offers: [OfferId], method: Int) -> Bool {
   every id in offers { takes(sale, id, method) }
+}
+
+// `id` can be added to any stack of these offers, which needn't be a stack themselves.
+pub spec fn is_joiner(sale: Sale, offers: [OfferId], id: OfferId) -> Bool {
+  (every other in offers { can_meet(sale, other, id) and can_meet(sale, id, other) })
+    and any method in 0..sale.payments.size {
+      takes(sale, id, method) and all_take(sale, offers, method)
+    }
 }
 
 pub proof fn accepted_is_a_stack(sale: Sale, purchase: Purchase, order: [OfferId]) {

@@ -3,6 +3,7 @@
 import bitset { BitSet }
 import ./catalog { Product }
 import ./category { Category }
+import ./checkout { is_for, is_in_any }
 import ./money { Paise }
 import ./sale { Offer, OfferId }
 
@@ -11,25 +12,75 @@ pub type Coverage {
   categories: Index,
   exceptions: Index,
   minimums: List<Paise>,
+  pub readonly offers: ProofOnly<List<Offer>>,
 }
+  claim @minimums == @offers.map(offer => offer.minimum)
+  claim every id: Int {
+    @unlisted.has(id) == (@offers.get(id) is some(offer) and offer.categories.size == 0)
+  }
+  claim every id: Int {
+    every path: List<Text> {
+      @categories.lists(path, id)
+          == (@offers.get(id) is some(offer) and has_path(offer.categories, path))
+        and @exceptions.lists(path, id)
+          == (@offers.get(id) is some(offer) and has_path(offer.exceptions, path))
+    }
+  }
 
 pub fn Coverage.new(offers: [Offer]) -> Coverage {
+  claim result.offers == offers
+
   var unlisted = BitSet.new(), categories = Index {}, exceptions = Index {}
   for id, offer in offers {
+    invariant every each: Int {
+      unlisted.has(each) == (0 <= each < id and offers[each].categories.size == 0)
+    }
+
+    invariant every each: Int {
+      every path: List<Text> {
+        categories.lists(path, each) == (0 <= each < id and has_path(offers[each].categories, path))
+          and exceptions.lists(path, each)
+            == (0 <= each < id and has_path(offers[each].exceptions, path))
+      }
+    }
+
     if offer.categories.is_empty() { unlisted.add(id) }
     categories.add(id, offer.categories)
     exceptions.add(id, offer.exceptions)
   }
 
-  Coverage { unlisted, categories, exceptions, minimums: offers.map(offer => offer.minimum) }
+  minimums = offers.map(offer => offer.minimum)
+  Coverage { unlisted, categories, exceptions, minimums, offers: proof_only(offers) }
 }
 
 // Goes by the lines `categories`, `except` and `minimum`.
 pub fn Coverage.offers_for(self, product: Product) -> BitSet {
+  claim every id: Int {
+    result.has(id) == (@offers.get(id) is some(offer) and is_for(offer, product))
+  }
+
   var offers = @categories.offers_over(product.category)
   offers.add_all(@unlisted)
   offers.remove_all(@exceptions.offers_over(product.category))
+  prove every id: Int {
+    offers.has(id)
+      == (@offers.get(id) is some(offer)
+        and (offer.categories.size == 0 or is_in_any(product, offer.categories))
+        and not is_in_any(product, offer.exceptions))
+  } by {
+    if @offers.get(id) is some(offer) {
+      prefixes_are_paths(product, offer.categories)
+      prefixes_are_paths(product, offer.exceptions)
+    }
+  }
+
+  spec by_category = offers
   for id, minimum in @minimums {
+    invariant every each: Int {
+      offers.has(each)
+        == (by_category.has(each) and not (0 <= each < id and product.price < @minimums[each]))
+    }
+
     if product.price < minimum { offers.remove(id) }
   }
 
@@ -39,14 +90,59 @@ pub fn Coverage.offers_for(self, product: Product) -> BitSet {
 // The offers that list each category, by its levels.
 type Index { offers: Map<List<Text>, BitSet> = Map() }
 
+spec fn Index.lists(self, path: [Text], id: Int) -> Bool {
+  @offers.get(path) is some(offers) and offers.has(id)
+}
+
+spec fn has_path(categories: [Category], path: [Text]) -> Bool {
+  any category in categories { category.levels == path }
+}
+
+proof fn prefixes_are_paths(product: Product, categories: [Category]) {
+  levels = product.category.levels
+
+  claim is_in_any(product, categories)
+    == any last in 0..levels.size { has_path(categories, levels[..last + 1]) }
+
+  if categories.first_where(category => category.levels.is_prefix_of(levels)) is some(outer) {
+    last = outer.levels.size - 1
+    prove has_path(categories, levels[..last + 1])
+  }
+}
+
 fn Index.add(edit self, id: OfferId, categories: [Category]) {
-  for category in categories { @offers.get_or_insert(category.levels, BitSet.new()).add(id) }
+  claim every each: Int {
+    every path: List<Text> {
+      @lists(path, each)
+        == ((old self).lists(path, each) or (each == id and has_path(categories, path)))
+    }
+  }
+
+  for at, category in categories {
+    invariant every each: Int {
+      every path: List<Text> {
+        @lists(path, each)
+          == ((old self).lists(path, each) or (each == id and has_path(categories[..at], path)))
+      }
+    }
+
+    @offers.get_or_insert(category.levels, BitSet.new()).add(id)
+  }
 }
 
 // Returns the offers that list this category, or one that it's inside.
 fn Index.offers_over(self, category: Category) -> BitSet {
+  claim every id: Int {
+    result.has(id)
+      == any last in 0..category.levels.size { @lists(category.levels[..last + 1], id) }
+  }
+
   var found = BitSet.new()
   for last in 0..category.levels.size {
+    invariant every id: Int {
+      found.has(id) == any done in 0..last { @lists(category.levels[..done + 1], id) }
+    }
+
     if @offers.get(category.levels[..last + 1]) is some(offers) { found.add_all(offers) }
   }
 

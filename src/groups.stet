@@ -6,7 +6,7 @@ import bitset { BitSet }
 import ./budget { Budget, OutOfSteps, Steps }
 import ./catalog { Product }
 import ./checkout { accepts, is_part_of, is_safe, price_paid }
-import ./compatibility { all_take, can_meet, is_stack, takes }
+import ./compatibility { Offers, all_take, can_meet, is_joiner, is_stack, takes }
 import ./floors { Verdict }
 import ./money { Paise }
 import ./ordering { Order, keeps_to }
@@ -137,13 +137,18 @@ fn Search.visit(edit self, chosen: [OfferId], candidates: [OfferId], passed: [Of
   spec eligible = old @eligible
   proved require are_the_joiners(sale, eligible, chosen, candidates + passed)
   proved require are_done(sale, eligible, @found, chosen, passed)
+  proved require payments.are_enough(@methods, sale, eligible)
   claim if succeeds { Budget.spend never failed OutOfSteps }
   claim identical(@stacking, old @stacking) and @eligible == eligible
+  claim identical(@methods, old @methods)
   claim if succeeds {
     (old @found).is_prefix_of(@found) and is_covered(sale, eligible, @found, chosen)
   }
 
-  if @has_nothing_new(chosen, candidates, passed) { return }
+  if @has_nothing_new(chosen, candidates, passed) {
+    proof passed_cover_all(sale, eligible, @found, chosen, candidates, passed, @methods)
+    return
+  }
 
   joiners = candidates + passed
   @budget.spend(chosen.size + joiners.size * candidates.size)
@@ -193,6 +198,14 @@ fn Search.has_nothing_new(
   candidates: [OfferId],
   passed: [OfferId],
 ) -> Bool {
+  claim if result {
+    chosen.size > 0 and every method in 0..@stacking.sale.payments.size {
+      if @methods.has(method) and all_take(@stacking.sale, chosen, method) {
+        is_joined(@stacking.sale, chosen, candidates, passed, method)
+      }
+    }
+  }
+
   if passed.is_empty() { return false }
 
   var methods = @stacking.shared_payments(chosen)

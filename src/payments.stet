@@ -3,15 +3,17 @@
 import bitset { BitSet }
 import ./budget { Steps }
 import ./checkout { is_part_of }
-import ./compatibility { all_take, is_stack }
+import ./compatibility { Offers, all_take, can_meet, is_stack }
 import ./sale { OfferId, Sale }
 import ./stacking { Stacking }
 
 // Each stack of these offers can be paid by one of these methods.
 pub spec fn are_enough(methods: BitSet, sale: Sale, offers: [OfferId]) -> Bool {
-  every stack: [OfferId] {
-    if stack.size > 0 and is_stack(sale, stack) and is_part_of(stack, offers) {
-      any method in 0..sale.payments.size { methods.has(method) and all_take(sale, stack, method) }
+  every stack: Offers {
+    if stack.ids.size > 0 and is_stack(sale, stack.ids) and is_part_of(stack.ids, offers) {
+      any method in 0..sale.payments.size {
+        methods.has(method) and all_take(sale, stack.ids, method)
+      }
     }
   }
 }
@@ -51,5 +53,9 @@ fn can_pay(stacking: Stacking, methods: BitSet, offers: [OfferId], edit steps_le
 }
 
 fn are_rivals(stacking: Stacking, a: OfferId, b: OfferId) -> Bool {
+  claim if b < stacking.sale.offers.size {
+    result == (a != b and not can_meet(stacking.sale, a, b))
+  }
+
   a != b and not stacking.can_pair(a, b)
 }

@@ -5,7 +5,7 @@ import bitset { BitSet }
 import ./bound
 import ./catalog { Product }
 import ./checkout { discount_of, discounts_of, is_drawn_from, is_part_of, price_paid }
-import ./compatibility { all_take, can_meet, is_stack, meet_in_pairs, takes }
+import ./compatibility { all_take, can_meet, is_joiner, is_stack, meet_in_pairs, takes }
 import ./coverage { Coverage }
 import ./discount { Discount }
 import ./money { Paise }
@@ -18,6 +18,7 @@ pub type Stacking {
   coverage: Coverage,
 }
   claim @clashes.size == @sale.offers.size and @payments.size == @sale.offers.size
+  claim @coverage.offers == @sale.offers
   claim every a, rivals in @clashes {
     every b in 0..@sale.offers.size { rivals.has(b) == not can_meet(@sale, a, b) }
   }
@@ -103,6 +104,9 @@ pub fn Stacking.additions(self, stack: [OfferId], candidates: [OfferId]) -> List
 // all. They needn't be a stack.
 pub fn Stacking.has_joiner(self, offers: [OfferId], others: [OfferId]) -> Bool {
   require offers.size > 0
+  claim if result {
+    any other in others { is_joiner(@sale, offers, other) }
+  }
 
   shared = @shared_payments(offers)
   others.any(other => @can_join(offers, shared, other))
@@ -121,6 +125,7 @@ pub fn Stacking.shared_payments(self, stack: [OfferId]) -> BitSet {
 fn Stacking.can_join(self, stack: [OfferId], shared: BitSet, candidate: OfferId) -> Bool {
   proved require every method: Int { shared.has(method) == all_take(@sale, stack, method) }
   claim if is_stack(@sale, stack + [candidate]) and not stack.has(candidate) { result }
+  claim if result { is_joiner(@sale, stack, candidate) }
   claim if result and is_stack(@sale, stack) { is_stack(@sale, stack + [candidate]) }
 
   prove every id in stack {

@@ -39,8 +39,17 @@ fn of_rules(sale: Sale, products: [Product]) -> List<Text> {
 
   empty_categories = categories_without(products, sale.offers)
   idle_offers = offers_without(products, sale.offers)
+  spec began_empty = warnings.is_empty()
   for id, offer in sale.offers {
-    for category in offer.categories + offer.exceptions {
+    invariant warnings.is_empty()
+      == (began_empty and every done in sale.offers[..id] { is_in_play(done, sale, products) })
+
+    spec was_empty = warnings.is_empty()
+    named = offer.categories + offer.exceptions
+    for at, category in named {
+      invariant warnings.is_empty()
+        == (was_empty and every done in named[..at] { is_stocked(done.levels, products) })
+
       if empty_categories.has(category.levels) {
         warnings.push("{offer.name} names {category.describe()}, which has no products")
       }
@@ -56,15 +65,40 @@ fn of_rules(sale: Sale, products: [Product]) -> List<Text> {
   warnings
 }
 
+spec fn is_stocked(path: [Text], products: [Product]) -> Bool {
+  any product in products { path.is_prefix_of(product.category.levels) }
+}
+
 // Returns the levels of each category that an offer names, and that has none of these products.
 fn categories_without(products: [Product], offers: [Offer]) -> Set<List<Text>> {
+  claim every offer in offers {
+    every category in offer.categories + offer.exceptions {
+      result.has(category.levels) == not is_stocked(category.levels, products)
+    }
+  }
+
   named = offers.flat_map(offer => offer.categories + offer.exceptions)
   var empty = Set.of(named.map(category => category.levels))
-  for product in products {
+  spec all_named = empty
+  for at, product in products {
+    invariant every path: List<Text> {
+      if path.size > 0 {
+        empty.has(path) == (all_named.has(path) and not is_stocked(path, products[..at]))
+      }
+    }
+
     if empty.is_empty() { break }
 
     levels = product.category.levels
-    for last in 0..levels.size { empty.swap_remove(levels[..last + 1]) }
+    spec before = empty
+    for last in 0..levels.size {
+      invariant every path: List<Text> {
+        empty.has(path)
+          == (before.has(path) and not (0 < path.size <= last and path.is_prefix_of(levels)))
+      }
+
+      empty.swap_remove(levels[..last + 1])
+    }
   }
 
   empty
@@ -72,9 +106,17 @@ fn categories_without(products: [Product], offers: [Offer]) -> Set<List<Text>> {
 
 // Returns the offers that are for none of these products.
 fn offers_without(products: [Product], offers: [Offer]) -> BitSet {
+  claim every id, offer in offers {
+    result.has(id) == not any product in products { is_for(offer, product) }
+  }
+
   coverage = Coverage(offers)
   var idle = BitSet.new().complement(offers.size)
-  for product in products {
+  for at, product in products {
+    invariant every id, offer in offers {
+      idle.has(id) == not any done in products[..at] { is_for(offer, done) }
+    }
+
     if idle.is_empty() { break }
 
     idle.remove_all(coverage.offers_for(product))

@@ -57,7 +57,11 @@ pub fn apply(files: [Source], sale: Sale, take products: List<Product>) -> Stock
   coverage = Coverage(offers)
   var unknown = Set<UnknownSku>()
   for file in files {
+    invariant only_withholds(sale, old products, products)
+
     header = sheet.each_row(file, columns, row => {
+      invariant only_withholds(sale, old products, products)
+
       sku = row.cell("sku")
       target = read_target(row, sale, ids, groups)
       if positions.get(sku) is some(at) {
@@ -144,6 +148,7 @@ spec fn suits(sale: Sale, id: Int, product: Product) -> Bool {
 
 // A plan lists all that's withheld, so a group leaves out the offers that the product can't have.
 fn withhold_group(edit product: Product, sale: Sale, coverage: Coverage, members: [OfferId]) {
+  proved require coverage.offers == sale.offers
   claim is_narrowed(sale, old product, product)
 
   // No purchase of the product gets an offer of the group, unless it's promised.

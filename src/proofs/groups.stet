@@ -1,9 +1,6 @@
 // Why every stack is part of some group that the search finds.
 part of groups
 
-// Unlike a list in code, this has no limit on its size, so there's always room for a pivot.
-spec data Offers { ids: List<OfferId> }
-
 // Each stack of eligible offers that has all of `chosen` is part of a group that's been found.
 spec fn is_covered(
   sale: Sale,
@@ -138,6 +135,79 @@ proof fn pivot_covers_the_rest(
       prove is_in_a_group(Offers { ids: stack.ids + [pivot] }.ids, found)
     }
   }
+}
+
+// One of `passed` can join `chosen` with any of the candidates that take this method.
+spec fn is_joined(
+  sale: Sale,
+  chosen: [OfferId],
+  candidates: [OfferId],
+  passed: [OfferId],
+  method: Int,
+) -> Bool {
+  any id in passed {
+    is_joiner(sale, chosen + candidates.filter(each => takes(sale, each, method)), id)
+  }
+}
+
+// A stack that has none of `passed` can be paid by one of the methods, so one of them can join it.
+proof fn passed_cover_all(
+  sale: Sale,
+  eligible: [OfferId],
+  found: [List<OfferId>],
+  chosen: [OfferId],
+  candidates: [OfferId],
+  passed: [OfferId],
+  methods: BitSet,
+) {
+  require are_the_joiners(sale, eligible, chosen, candidates + passed), chosen.size > 0
+  require are_done(sale, eligible, found, chosen, passed),
+    payments.are_enough(methods, sale, eligible)
+  require every method in 0..sale.payments.size {
+    if methods.has(method) and all_take(sale, chosen, method) {
+      is_joined(sale, chosen, candidates, passed, method)
+    }
+  }
+
+  claim is_covered(sale, eligible, found, chosen)
+
+  prove every stack: Offers {
+    if extends(sale, eligible, stack.ids, chosen) { is_in_a_group(stack.ids, found) }
+  } by {
+    if stack.ids.first_where(id => passed.has(id)) is some(id) {
+      prove extends(sale, eligible, stack.ids, chosen + [id])
+    } else {
+      only_joiners_extend(sale, eligible, chosen, candidates + passed, stack.ids)
+      prove stack.ids.has(chosen[0])
+      method = range_list(0, sale.payments.size)
+          .first_where(each => methods.has(each) and all_take(sale, stack.ids, each))
+        else 0
+      prove methods.has(method) and all_take(sale, stack.ids, method)
+      one_can_join(sale, chosen, candidates, passed, method, stack.ids)
+      joiner = passed.first_where(id => is_stack(sale, stack.ids + [id])) else 0
+      prove is_covered(sale, eligible, found, chosen + [joiner])
+      prove is_in_a_group(Offers { ids: stack.ids + [joiner] }.ids, found)
+    }
+  }
+}
+
+proof fn one_can_join(
+  sale: Sale,
+  chosen: [OfferId],
+  candidates: [OfferId],
+  passed: [OfferId],
+  method: Int,
+  stack: [OfferId],
+) {
+  require is_joined(sale, chosen, candidates, passed, method), is_stack(sale, stack)
+  require all_take(sale, stack, method), is_part_of(stack, chosen + candidates)
+  claim any id in passed { is_stack(sale, stack + [id]) }
+
+  in_reach = chosen + candidates.filter(each => takes(sale, each, method))
+  prove is_part_of(stack, in_reach)
+  joiner = passed.first_where(id => is_joiner(sale, in_reach, id)) else 0
+  prove passed.has(joiner) and is_joiner(sale, in_reach, joiner)
+  prove is_stack(sale, stack + [joiner])
 }
 
 // `id` meets the pivot, and takes every payment method that the pivot does.
