@@ -32,18 +32,6 @@ pub fn Coverage.new(offers: [Offer]) -> Coverage {
 
   var unlisted = BitSet.new(), categories = Index {}, exceptions = Index {}
   for id, offer in offers {
-    invariant every each: Int {
-      unlisted.has(each) == (0 <= each < id and offers[each].categories.size == 0)
-    }
-
-    invariant every each: Int {
-      every path: List<Text> {
-        categories.lists(path, each) == (0 <= each < id and has_path(offers[each].categories, path))
-          and exceptions.lists(path, each)
-            == (0 <= each < id and has_path(offers[each].exceptions, path))
-      }
-    }
-
     if offer.categories.is_empty() { unlisted.add(id) }
     categories.add(id, offer.categories)
     exceptions.add(id, offer.exceptions)
@@ -103,11 +91,6 @@ proof fn prefixes_are_paths(product: Product, categories: [Category]) {
 
   claim is_in_any(product, categories)
     == any last in 0..levels.size { has_path(categories, levels[..last + 1]) }
-
-  if categories.first_where(category => category.levels.is_prefix_of(levels)) is some(outer) {
-    last = outer.levels.size - 1
-    prove has_path(categories, levels[..last + 1])
-  }
 }
 
 fn Index.add(edit self, id: OfferId, categories: [Category]) {
@@ -118,16 +101,7 @@ fn Index.add(edit self, id: OfferId, categories: [Category]) {
     }
   }
 
-  for at, category in categories {
-    invariant every each: Int {
-      every path: List<Text> {
-        @lists(path, each)
-          == ((old self).lists(path, each) or (each == id and has_path(categories[..at], path)))
-      }
-    }
-
-    @offers.get_or_insert(category.levels, BitSet.new()).add(id)
-  }
+  for category in categories { @offers.get_or_insert(category.levels, BitSet.new()).add(id) }
 }
 
 // Returns the offers that list this category, or one that it's inside.

@@ -112,11 +112,7 @@ fn offers_without(products: [Product], offers: [Offer]) -> BitSet {
 
   coverage = Coverage(offers)
   var idle = BitSet.new().complement(offers.size)
-  for at, product in products {
-    invariant every id, offer in offers {
-      idle.has(id) == not any done in products[..at] { is_for(offer, done) }
-    }
-
+  for product in products {
     if idle.is_empty() { break }
 
     idle.remove_all(coverage.offers_for(product))

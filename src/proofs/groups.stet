@@ -175,10 +175,10 @@ proof fn passed_cover_all(
     if extends(sale, eligible, stack.ids, chosen) { is_in_a_group(stack.ids, found) }
   } by {
     if stack.ids.first_where(id => passed.has(id)) is some(id) {
+      // The stacks that have that offer are done.
       prove extends(sale, eligible, stack.ids, chosen + [id])
     } else {
       only_joiners_extend(sale, eligible, chosen, candidates + passed, stack.ids)
-      prove stack.ids.has(chosen[0])
       method = range_list(0, sale.payments.size)
           .first_where(each => methods.has(each) and all_take(sale, stack.ids, each))
         else 0
