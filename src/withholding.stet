@@ -1,4 +1,5 @@
 // Reads the file of --withhold, which says which offers the checkout withholds from which products.
+import bitset { BitSet }
 import ./catalog { Product }
 import ./checkout { accepts, is_for, is_promised }
 import ./coverage { Coverage }
@@ -55,6 +56,7 @@ pub fn apply(files: [Source], sale: Sale, take products: List<Product>) -> Stock
   ids = Map.of_pairs(List.filled_by(offers.size, id => (names.key(offers[id].name), OfferId(id))))
   groups = members_by_label(sale)
   coverage = Coverage(offers)
+  coverings = products.map(product => coverage.offers_for(product))
   var unknown = Set<UnknownSku>()
   for file in files {
     invariant only_withholds(sale, old products, products)
@@ -67,7 +69,7 @@ pub fn apply(files: [Source], sale: Sale, take products: List<Product>) -> Stock
       if positions.get(sku) is some(at) {
         match target {
           :offer(id) => products[at].withheld.add(id)
-          :group(members) => withhold_group(edit products[at], sale, coverage, members)
+          :group(members) => withhold_group(edit products[at], sale, coverings[at], members)
         }
       } else {
         unknown.add(UnknownSku { file: file.name, sku })
@@ -147,8 +149,8 @@ spec fn suits(sale: Sale, id: Int, product: Product) -> Bool {
 }
 
 // A plan lists all that's withheld, so a group leaves out the offers that the product can't have.
-fn withhold_group(edit product: Product, sale: Sale, coverage: Coverage, members: [OfferId]) {
-  proved require coverage.offers == sale.offers
+fn withhold_group(edit product: Product, sale: Sale, covering: BitSet, members: [OfferId]) {
+  proved require every id, offer in sale.offers { covering.has(id) == is_for(offer, product) }
   claim is_narrowed(sale, old product, product)
 
   // No purchase of the product gets an offer of the group, unless it's promised.
@@ -167,7 +169,6 @@ fn withhold_group(edit product: Product, sale: Sale, coverage: Coverage, members
     }
   }
 
-  covering = coverage.offers_for(product)
   for at, id in members {
     invariant every done in members[..at] {
       product.withheld.has(done) or is_promised(sale, done) or not suits(sale, done, product)
