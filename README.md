@@ -173,6 +173,9 @@ The proofs start from the offers and products as they've been read, and end at t
   - An offer's dates are outside the sale, or it's for no product. An offer that's only withheld gets no warning.
   - An offer names a category that has no products.
 
+*Lost output*
+- No run exits with 0 after a write of its report or its plan has failed. That it then exits with 2, and that `plan --csv` prints its plan even if its report is lost, is only tested.
+
 **Checked on every run**
 - Each stack, group and pair that's printed has an example purchase. A dangerous stack's is below the floor, and a pair's has two prices. If not, the program stops.
 - Each offer takes one of the sale's payment methods, which the proof about groups relies on.
@@ -184,8 +187,11 @@ The proofs start from the offers and products as they've been read, and end at t
 - That each `--withhold` row takes effect, and withholds just what it names from just its own product. The proofs would allow a row to be ignored, or to withhold too much.
 - That a saved plan reads back as it was written, and gives the same verdicts without the opt-out file.
 - That the lists of dangerous stacks and of pairs are complete, that a dangerous stack has no offer to spare (unless the steps ran out), and that no offer can join a group.
-- Reading the files, which includes telling a comment from a rule, and turning `group` lines into exclusions. The wording and order of the warnings, printing the findings, and the exit codes other than 0.
+- Refusing an option that's given twice.
+- Reading the files, which includes telling a comment from a rule, refusing a group's name, and turning `group` lines into exclusions. The wording and order of the warnings, printing the findings, and the exit codes other than 0.
 - The searches and plans are compared with a separate model, on random sales with prices up to the largest allowed. With up to seven offers, it tries every purchase and every order. With up to 150, of which up to sixteen suit the product, it works out the lowest price of every stack.
 - Size. One test has 200 offers and 100,000 products. On four cores, a random sale of 300 offers against that many took 4 seconds. With 1,000 offers it left about 1% of products undecided, and a hundred times the steps settled only half of those. `--steps` doesn't limit the search for pairs, which grows with the products times the square of the offers for each. If some 150 offers all stack on one product, `groups` needs more than its usual steps to list even one group.
+- That `groups` finishes with its usual steps where there are only a few groups. It's tested with up to 60 offers, eight groups and 40 payment methods. The steps grow with the groups times the cube of the offers, so 72 offers in a dozen groups can need more.
+- The speed of long lists of categories. On four cores, with 100,000 products and 200 offers that each list 500 brands, each command took under a second, and about 2 with the lists in `except` lines.
 - The speed of `plan`, which depends on how many offers each product can have. On four cores, with 200 random offers and 100,000 products, it took 4 seconds where most offers were for one category, and 50 where 40% were for the whole catalog. With all 200 for the whole catalog, it took 13 seconds for every 5,000 products.
 - The size of a plan with opt-outs. Opting 100,000 products out of 200 offers that all suit them makes 20 million rows. `check` took under a second, `plan --csv` 3 seconds and 0.7 GB, and `plan --json` 6 seconds and 3.9 GB.
