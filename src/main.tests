@@ -4,8 +4,30 @@ import tasks
 import server/scenarios { CommandResult, run_command, start_command, write_file }
 import ./model
 
-const settings = "sale 2027-10-10 to 2027-10-20\naccepts upi, card\nrounding down\n"
-const offers = """
+// What a test's files hold. By default there's one toy, at ₹1,000 with a floor of ₹800.
+data Inputs {
+  settings: Text = "sale 2027-10-25 to 2027-10-31\naccepts upi, card\nrounding half-up\n",
+  offers: Text = "",
+  products: Text = "P,toys,1000,800\n",  // The catalog's rows.
+}
+
+fn Inputs.of_world(world: model.World) -> Inputs {
+  Inputs { settings: "", offers: world.rule_file(), products: world.catalog_rows() }
+}
+
+fn Inputs.rule_file(self) -> Text { @settings + @offers }
+
+fn Inputs.catalog_file(self) -> Text { "sku,category,price,floor\n{@products}" }
+
+// Runs the scene on a machine that has the catalog in c.csv, and the sale and its offers in
+// r.offers.
+fn with_inputs(inputs: Inputs, scene: fn()) {
+  (catalog_file, rule_file) = (inputs.catalog_file(), inputs.rule_file())
+  files = [("c.csv", catalog_file.bytes), ("r.offers", rule_file.bytes)]
+  scenarios.run(main, autostart: false, files: files, scene)
+}
+
+const shop_offers = """
   offer TENTH
     team Toys
     discount 10% up to ₹500  # Agreed with finance.
@@ -23,11 +45,11 @@ const offers = """
     excludes TENTH
   """
 
-const products = "sku,category,price,floor\nKITE,toys/kites,999.99,850\nPEN,office,80,30\n"
-
-fn with_tool(scene: fn()) {
-  files = [("sale", settings), ("offers", offers), ("catalog", products)]
-  scenarios.run(main, autostart: false, files: files.map(x => (x.0, x.1.bytes)), scene)
+// Two of these offers take the kite below its floor, and one takes the pen right down to its own.
+const shop = Inputs {
+  settings: "sale 2027-10-10 to 2027-10-20\naccepts upi, card\nrounding down\n",
+  offers: shop_offers,
+  products: "KITE,toys/kites,999.99,850\nPEN,office,80,30\n",
 }
 
 fn refusal(message: Str) -> CommandResult {
@@ -68,18 +90,16 @@ test "the whole report of check" with scenarios {
 
     """
 
-  with_tool(() => {
-    expect run_command("check catalog sale offers")
-      == CommandResult { exit_code: 1, stdout: report }
+  with_inputs(shop, () => {
+    expect run_command("check c.csv r.offers") == CommandResult { exit_code: 1, stdout: report }
   })
 }
 
 test "a safe sale exits with 0, but with 3 if its search is left unfinished" with scenarios {
-  with_tool(() => {
-    write_file("catalog", products.replace("850", "800"))
-    expect run_command("check catalog sale offers").exit_code == 0
+  with_inputs(Inputs { ..shop, products: shop.products.replace("850", "800") }, () => {
+    expect run_command("check c.csv r.offers").exit_code == 0
 
-    hurried = run_command("check catalog sale offers --steps 2")
+    hurried = run_command("check c.csv r.offers --steps 2")
     expect hurried.exit_code == 3
     expect hurried.stdout.contains("Any stack above may also break these products' floors")
     expect hurried.stdout.contains(
@@ -90,14 +110,15 @@ test "a safe sale exits with 0, but with 3 if its search is left unfinished" wit
 }
 
 test "a stack is reported once, with its deepest breach, and a cut list is flagged" with scenarios {
-  with_tool(() => {
-    write_file("catalog", products + "BALL,toys,1000,900\nTOP,toys,600,490\n")
-    report = run_command("check catalog sale offers --max-stacks 1").stdout
+  products = shop.products + "BALL,toys,1000,900\nTOP,toys,600,490\n"
+  with_inputs(Inputs { ..shop, products }, () => {
+    report = run_command("check c.csv r.offers --max-stacks 1").stdout
     expect report.contains("3 products:\n  KITE, BALL, TOP\n  For example, BALL on")
     expect not report.contains("Unfinished")
+  })
 
-    write_file("catalog", products + "BALL,toys,1000,999\n")
-    expect run_command("check catalog sale offers --max-stacks 1").stdout
+  with_inputs(Inputs { ..shop, products: shop.products + "BALL,toys,1000,999\n" }, () => {
+    expect run_command("check c.csv r.offers --max-stacks 1").stdout
       .contains("Raise --max-stacks to list them (1 product):\n  BALL\n")
   })
 }
@@ -115,42 +136,39 @@ test "the whole report of groups" with scenarios {
 
     """
 
-  with_tool(() => {
-    expect run_command("groups catalog sale offers --sku PEN") == CommandResult { stdout: report }
-    expect run_command("groups catalog sale offers --sku KITE").exit_code == 1
-    expect run_command("groups catalog sale offers --sku INK")
-      == refusal("catalog: there's no product INK")
+  with_inputs(shop, () => {
+    expect run_command("groups c.csv r.offers --sku PEN") == CommandResult { stdout: report }
+    expect run_command("groups c.csv r.offers --sku KITE").exit_code == 1
+    expect run_command("groups c.csv r.offers --sku INK")
+      == refusal("c.csv: there's no product INK")
   })
 }
 
 test "groups flags a list or a price that it hasn't settled" with scenarios {
-  with_tool(() => {
-    hurried = run_command("groups catalog sale offers --sku PEN --steps 0")
+  with_inputs(shop, () => {
+    hurried = run_command("groups c.csv r.offers --sku PEN --steps 0")
     expect hurried.exit_code == 3 and hurried.stdout.contains("There may be other groups.")
+  })
 
-    write_file("many", List.filled_by(20, n => "offer N{n}\ndiscount 1.{n + 10}%\n").join(""))
-    bounded = run_command("groups catalog sale many --sku PEN --steps 5000")
+  offers = List.filled_by(20, n => "offer N{n}\ndiscount 1.{n + 10}%\n").join("")
+  with_inputs(Inputs { ..shop, offers }, () => {
+    bounded = run_command("groups c.csv r.offers --sku PEN --steps 5000")
     expect bounded.exit_code == 0 and bounded.stdout.contains("That's a bound.")
     expect bounded.stdout.contains("The lowest price of 1 group is only bounded.")
   })
 }
 
-// Has a ₹1,000 product with a floor of ₹500, and offers of ₹10 whose payment methods overlap.
-fn with_overlaps(count: Size, other_offers: Str, scene: fn()) {
+// A ₹1,000 product with a floor of ₹500, and offers of ₹10 whose payment methods overlap.
+fn overlapping_payments(count: Size, other_offers: Str = "") -> Inputs {
   by_turns = List.filled_by(count, n => {
     "offer O{n}\ndiscount 10\npayments upi, {if n % 2 == 0 { "card" } else { "wallet" }}\n"
   })
 
-  with_tool(() => {
-    write_catalog("P,toys,1000,500\n")
-    write_file(
-      "r.offers",
-      "sale 2027-10-25 to 2027-10-31\naccepts upi, card, wallet\nrounding down\n"
-        + by_turns.join("")
-        + other_offers,
-    )
-    scene()
-  })
+  Inputs {
+    settings: "sale 2027-10-25 to 2027-10-31\naccepts upi, card, wallet\nrounding down\n",
+    offers: by_turns.join("") + other_offers,
+    products: "P,toys,1000,500\n",
+  }
 }
 
 // The lines of a receipt for these offers of ₹10, with their columns closed up.
@@ -179,7 +197,7 @@ test "48 offers whose payment methods overlap are one group" with scenarios {
 
     """
 
-  with_overlaps(48, "", () => {
+  with_inputs(overlapping_payments(48), () => {
     found = run_command("groups c.csv r.offers --sku P")
     expect found.exit_code == 0 and closed_up(found.stdout) == report
   })
@@ -205,24 +223,24 @@ test "overlapping payment methods don't hide an offer that breaks the floor" wit
 
     """
 
-  with_overlaps(24, "offer BIG\ndiscount 60%\npayments wallet\n", () => {
+  with_inputs(overlapping_payments(24, "offer BIG\ndiscount 60%\npayments wallet\n"), () => {
     found = run_command("groups c.csv r.offers --sku P")
     expect found.exit_code == 1 and closed_up(found.stdout) == report
   })
 }
 
 test "groups prints a bound as the most that's taken off, and not its example" with scenarios {
-  with_tool(() => {
-    // These leave ₹20.16 of ₹80 in any order, and the bound allows a paisa for each rounding.
-    write_file("four", [10, 20, 30, 50].map(n => "offer N{n}\ndiscount {n}%\n").join(""))
-    (floor, finding, code) = each(
-      ("20.12", "is safe", 0),
-      ("20.13", "is NOT known to be safe", 3),
-      ("20.17", "can be sold below the floor", 1),
-    )
+  // These leave ₹20.16 of ₹80 in any order, and the bound allows a paisa for each rounding.
+  offers = [10, 20, 30, 50].map(n => "offer N{n}\ndiscount {n}%\n").join("")
+  (floor, finding, code) = each(
+    ("20.12", "is safe", 0),
+    ("20.13", "is NOT known to be safe", 3),
+    ("20.17", "can be sold below the floor", 1),
+  )
 
-    write_file("catalog", products.replace("80,30", "80,{floor}"))
-    result = run_command("groups catalog sale four --sku PEN --steps 40")
+  products = shop.products.replace("80,30", "80,{floor}")
+  with_inputs(Inputs { ..shop, offers, products }, () => {
+    result = run_command("groups c.csv r.offers --sku PEN --steps 40")
     expect result.stdout.contains(
       "takes off at most ₹59.88.\n  That's a bound. The most that was found is ₹59.84.\n"
     )
@@ -232,44 +250,40 @@ test "groups prints a bound as the most that's taken off, and not its example" w
 }
 
 test "a search that runs out of steps after a breach is flagged too" with scenarios {
-  with_tool(() => {
-    result = run_command("check catalog sale offers --steps 8")
+  with_inputs(shop, () => {
+    result = run_command("check c.csv r.offers --steps 8")
     expect result.exit_code == 1
     expect result.stdout.contains("Raise --steps to look further (1 product):\n  KITE\n")
   })
 }
 
 test "--json changes the report, and not the exit code" with scenarios {
-  with_tool(() => {
-    result = run_command("{each("check", "groups --sku KITE")} catalog sale offers --json")
+  with_inputs(shop, () => {
+    result = run_command("{each("check", "groups --sku KITE")} c.csv r.offers --json")
     expect result.exit_code == 1 and result.stdout.starts_with(`{"verdict":"breaks_floor",`)
   })
 }
 
 test "a misspelled category gets a warning" with scenarios {
-  with_tool(() => {
-    write_file("typo", "offer X\ndiscount 99%\ncategories tosy")
-    expect run_command("check catalog sale typo").stdout
+  with_inputs(Inputs { ..shop, offers: "offer X\ndiscount 99%\ncategories tosy" }, () => {
+    expect run_command("check c.csv r.offers").stdout
       .starts_with("== Warnings: 2 ==\n  X names tosy, which has no products\n")
   })
 }
 
 test "groups doesn't call a product safe without warning of a misspelled offer" with scenarios {
-  with_tool(() => {
-    write_file("typo", "offer X\ndiscount 99%\ncategories tosy")
-    expect run_command("groups catalog sale typo --sku KITE").stdout
+  with_inputs(Inputs { ..shop, offers: "offer X\ndiscount 99%\ncategories tosy" }, () => {
+    expect run_command("groups c.csv r.offers --sku KITE").stdout
       .contains("== Warnings: 2 ==\n  X names tosy, which has no products\n")
   })
 }
 
 test "every report warns of just the offers that nobody can get" (seed: u64) with scenarios {
   world = model.random_world(seed)
-  with_tool(() => {
-    write_file("catalog", world.catalog_file())
-    write_file("rules", world.rule_file())
+  with_inputs(Inputs.of_world(world), () => {
     for command in ["check", "groups --sku p0"] {
       for format in ["--all", "--json"] {
-        report = run_command("{command} catalog rules {format}").stdout
+        report = run_command("{command} c.csv r.offers {format}").stdout
         for id in 0..world.rules.size {
           is_warned = report.contains("o{id} applies to no product")
             or report.contains("o{id} wasn't checked")
@@ -281,59 +295,48 @@ test "every report warns of just the offers that nobody can get" (seed: u64) wit
 }
 
 test "bad input gets a message and no report" with scenarios {
-  with_tool(() => {
+  with_inputs(shop, () => {
     write_file("bad", "offer X\ndiscount 5\nexcludes TENHT")
-    expect run_command("check catalog sale offers bad")
+    expect run_command("check c.csv r.offers bad")
       == refusal("bad:3: there's no offer or group called tenht")
-    expect run_command("check missing sale") == refusal("missing: no such file or folder")
-    expect run_command("check catalog").exit_code == 2
+    expect run_command("check missing r.offers") == refusal("missing: no such file or folder")
+    expect run_command("check c.csv").exit_code == 2
   })
 }
 
 test "a file with CR for its line endings isn't taken for one long comment" with scenarios {
-  with_tool(() => {
+  with_inputs(shop, () => {
     write_file("mac", "# Toys\roffer HALF\rdiscount 50%\r")
-    expect run_command("check catalog sale mac")
+    expect run_command("check c.csv r.offers mac")
       == refusal("mac:1: there's a line break here that isn't LF or CR LF")
   })
 }
 
 test "a product isn't left out of an offer by a difference that nobody can see" with scenarios {
-  with_tool(() => {
-    path = each("soft\u{a0}toys", "soft  toys", "soft toys\u{200b}")
-    write_file("catalog", products + "DUCK,soft toys,100,0\nBEAR,{path},1000,900\n")
-    write_file("half", "offer HALF\ndiscount 50%\ncategories soft toys")
-    expect run_command("check catalog sale half").exit_code == 1
-  })
-}
-
-// Has one toy, at ₹1,000 with a floor of ₹800, and the sale and these offers in r.offers.
-fn with_toy(rules: Str, scene: fn()) {
-  with_tool(() => {
-    write_file("c.csv", "sku,category,price,floor\nP,toys,1000,800\n")
-    write_file(
-      "r.offers",
-      "sale 2027-10-25 to 2027-10-31\naccepts upi, card\nrounding half-up\n" + rules,
-    )
-    scene()
+  path = each("soft\u{a0}toys", "soft  toys", "soft toys\u{200b}")
+  products = shop.products + "DUCK,soft toys,100,0\nBEAR,{path},1000,900\n"
+  offers = "offer HALF\ndiscount 50%\ncategories soft toys"
+  with_inputs(Inputs { ..shop, offers, products }, () => {
+    expect run_command("check c.csv r.offers").exit_code == 1
   })
 }
 
 test "a # doesn't merge two groups into one" with scenarios {
   bank = each("bank#", "bank #")
-  with_toy("offer A\ndiscount 15%\ngroup {bank}1\noffer B\ndiscount 15%\ngroup {bank}2\n", () => {
+  offers = "offer A\ndiscount 15%\ngroup {bank}1\noffer B\ndiscount 15%\ngroup {bank}2\n"
+  with_inputs(Inputs { offers }, () => {
     expect run_command("{each("check", "groups --sku P")} c.csv r.offers")
       == refusal("r.offers:6: put a name that has a # in quotes, or spaces around a comment's #")
   })
 }
 
 test "a group called none or - doesn't hide a stack" with scenarios {
-  with_toy(two_in_groups("None", "none"), () => {
+  with_inputs(Inputs { offers: two_in_groups("None", "none") }, () => {
     expect run_command("check c.csv r.offers")
       == refusal("r.offers:6: a group can't be called none")
   })
 
-  with_toy(two_in_groups("banks", "coupons, -"), () => {
+  with_inputs(Inputs { offers: two_in_groups("banks", "coupons, -") }, () => {
     expect run_command("plan c.csv r.offers --csv")
       == refusal("r.offers:9: a group can't be called -")
   })
@@ -348,7 +351,7 @@ test "any other placeholder is a real group" with scenarios {
 
     """
 
-  with_toy(two_in_groups("n/a, none-stacking", "n/a, bank-offers"), () => {
+  with_inputs(Inputs { offers: two_in_groups("n/a, none-stacking", "n/a, bank-offers") }, () => {
     expect run_command("check c.csv r.offers") == CommandResult { stdout: report }
   })
 }
@@ -358,7 +361,7 @@ fn two_in_groups(first: Str, second: Str) -> Text {
 }
 
 test "a # can be in a quoted name, or start a comment" with scenarios {
-  rules = """
+  offers = """
     #note
     offer A #
       #another note
@@ -388,13 +391,13 @@ test "a # can be in a quoted name, or start a comment" with scenarios {
 
     """
 
-  with_toy(rules, () => {
+  with_inputs(Inputs { offers }, () => {
     expect run_command("check c.csv r.offers") == CommandResult { exit_code: 1, stdout: report }
   })
 }
 
 test "files with no rules are warned of, and then a sale with no offers" with scenarios {
-  with_toy("", () => {
+  with_inputs(Inputs {}, () => {
     write_file("z.offers", "# To follow\n\n")
     write_file("a.offers", "")
     expect run_command("check c.csv z.offers r.offers a.offers --json") == held_back(
@@ -418,7 +421,7 @@ table TeamFile.text(self, offer: Str) -> Text {
 }
 
 test "every report warns of just what's missing, in order" (teams: TeamFiles) with scenarios {
-  with_toy("", () => {
+  with_inputs(Inputs {}, () => {
     var paths = List<Text>(), of_files = List<Text>(), of_offers = List<Text>()
     for at, team in teams {
       path = "./{9 - at}.offers"
@@ -463,13 +466,14 @@ test "a misspelled category doesn't pass" with scenarios {
 
     """
 
-  with_toy("offer A\ndiscount 30%\ncategories tosy\n", () => {
+  with_inputs(Inputs { offers: "offer A\ndiscount 30%\ncategories tosy\n" }, () => {
     expect run_command("check c.csv r.offers") == held_back(report)
   })
 }
 
 test "last year's dates don't pass" with scenarios {
-  with_toy("offer A\ndiscount 10%\noffer OLD\ndiscount 30%\ndates 2026-10-26\n", () => {
+  offers = "offer A\ndiscount 10%\noffer OLD\ndiscount 30%\ndates 2026-10-26\n"
+  with_inputs(Inputs { offers }, () => {
     expect run_command("groups c.csv r.offers --sku P --json") == held_back(
       `{"verdict":"safe","rounding":"half-up","has_every_group":true,"groups":[`
         + `{"max_discount_paise":10000,"is_exact":true,"example":{"sku":"P","date":"2027-10-25",`
@@ -502,7 +506,8 @@ test "a broken floor outranks a warning" with scenarios {
 
     """
 
-  with_toy("offer A\ndiscount 30%\noffer OLD\ndiscount 30%\ndates 2026-10-26\n", () => {
+  offers = "offer A\ndiscount 30%\noffer OLD\ndiscount 30%\ndates 2026-10-26\n"
+  with_inputs(Inputs { offers }, () => {
     expect run_command("check c.csv r.offers") == CommandResult { exit_code: 1, stdout: report }
   })
 }
@@ -521,7 +526,7 @@ test "--allow-warnings passes a sale, and hides none of its warnings" with scena
 
     """
 
-  with_toy("offer A\ndiscount 30%\ncategories tosy\n", () => {
+  with_inputs(Inputs { offers: "offer A\ndiscount 30%\ncategories tosy\n" }, () => {
     write_file("teams/toys.offers", "")
     expect run_command("check c.csv r.offers teams/toys.offers --allow-warnings")
       == CommandResult { stdout: report }
@@ -532,7 +537,7 @@ test "a warning only turns 0 into 4, and --allow-warnings only turns it back" wi
   (discount, limit, code) =
     each(("10%", "", 0), ("30%", "", 1), ("ten", "", 2), ("10%", "--steps 0", 3))
 
-  with_toy("offer A\ndiscount {discount}\n", () => {
+  with_inputs(Inputs { offers: "offer A\ndiscount {discount}\n" }, () => {
     write_file("empty", "")
     for command in ["check", "check --json", "groups --sku P", "groups --sku P --json"] {
       sound = "{command} c.csv r.offers {limit}"
@@ -548,12 +553,11 @@ test "a warning only turns 0 into 4, and --allow-warnings only turns it back" wi
 }
 
 test "priorities don't change what check and groups find" with scenarios {
-  with_tool(() => {
-    ranked = offers.replace("team Toys", "team Toys\npriority promised") + "\npriority 9"
-    write_file("ranked", ranked)
+  with_inputs(shop, () => {
+    ranked = shop.offers.replace("team Toys", "team Toys\npriority promised") + "\npriority 9"
+    write_file("ranked", shop.settings + ranked)
     command = each("check", "groups --sku KITE")
-    expect run_command("{command} catalog sale ranked")
-      == run_command("{command} catalog sale offers")
+    expect run_command("{command} c.csv ranked") == run_command("{command} c.csv r.offers")
   })
 }
 
@@ -566,8 +570,8 @@ test "check passes a sale that's safe with some offers withheld" with scenarios 
 
     """
 
-  with_toy("offer A\n discount 15%\noffer B\n discount 100\n", () => {
-    write_file("c.csv", "sku,category,price,floor\nP,toys,1000,800\n\"Q,1\",toys,2000,1700\n")
+  offers = "offer A\n discount 15%\noffer B\n discount 100\n"
+  with_inputs(Inputs { offers, products: "P,toys,1000,800\n\"Q,1\",toys,2000,1700\n" }, () => {
     write_file("w.csv", "Offer,note,SKU\nb,agreed,P\nB,,\"Q,1\"\nB,again,P\n")
     expect run_command("check c.csv r.offers --withhold w.csv") == CommandResult { stdout: report }
     expect run_command("check c.csv r.offers").exit_code == 1
@@ -587,8 +591,8 @@ test "groups leaves out a withheld offer" with scenarios {
 
     """
 
-  with_toy("offer A\n discount 15%\noffer B\n discount 15%\n", () => {
-    write_file("c.csv", "sku,category,price,floor\nP,toys,1000,800\nQ,toys,1000,500\n")
+  offers = "offer A\n discount 15%\noffer B\n discount 15%\n"
+  with_inputs(Inputs { offers, products: "P,toys,1000,800\nQ,toys,1000,500\n" }, () => {
     write_file("w.csv", "sku,offer\nP,A\n")
     expect run_command("groups c.csv r.offers --sku P --withhold w.csv")
       == CommandResult { stdout: report }
@@ -596,7 +600,7 @@ test "groups leaves out a withheld offer" with scenarios {
 }
 
 test "a promised offer can't be withheld, and the file has to be there" with scenarios {
-  with_toy("offer A\n discount 30%\n priority promised\n", () => {
+  with_inputs(Inputs { offers: "offer A\n discount 30%\n priority promised\n" }, () => {
     write_file("w.csv", "sku,offer\nP,A\n")
     start = "{each("check", "groups --sku P", "plan")} c.csv r.offers --withhold"
     expect run_command("{start} w.csv")
@@ -606,7 +610,7 @@ test "a promised offer can't be withheld, and the file has to be there" with sce
 }
 
 test "a second --withhold adds to the first" with scenarios {
-  with_toy("offer A\ndiscount 30%\noffer B\ndiscount 30%\n", () => {
+  with_inputs(Inputs { offers: "offer A\ndiscount 30%\noffer B\ndiscount 30%\n" }, () => {
     write_file("a.csv", "sku,offer\nP,A\n")
     write_file("b.csv", "sku,offer\nP,B\n")
     expect run_command("check c.csv r.offers --withhold a.csv --withhold b.csv").exit_code == 0
@@ -614,8 +618,8 @@ test "a second --withhold adds to the first" with scenarios {
 }
 
 test "a second --sku doesn't replace the first" with scenarios {
-  with_toy("offer A\ndiscount 200\n", () => {
-    write_catalog("P,toys,1000,900\nQ,toys,1000,500\n")
+  offers = "offer A\ndiscount 200\n"
+  with_inputs(Inputs { offers, products: "P,toys,1000,900\nQ,toys,1000,500\n" }, () => {
     expect_repeat("groups c.csv r.offers --sku P --sku Q", "--sku")
     expect_repeat("groups c.csv r.offers --sku=P --json --sku=Q", "--sku")
     expect_repeat("check c.csv r.offers --steps 0 --steps 100", "--steps")
@@ -631,7 +635,7 @@ test "any option but --withhold is refused twice, even with the same value" with
     ("plan", common + ["--max-stacks 5", "--csv"]),
   ]
 
-  with_toy("offer A\ndiscount 200\n", () => {
+  with_inputs(Inputs { offers: "offer A\ndiscount 200\n" }, () => {
     for (command, options) in commands {
       for option in options {
         expect run_command("{command} c.csv r.offers {option}").exit_code == 0
@@ -644,8 +648,8 @@ test "any option but --withhold is refused twice, even with the same value" with
 }
 
 test "a value or a file that looks like an option isn't a repeat" with scenarios {
-  with_toy("offer A\ndiscount 200\n", () => {
-    write_catalog("--all,toys,1000,500\n")
+  offers = "offer A\ndiscount 200\n"
+  with_inputs(Inputs { offers, products: "--all,toys,1000,500\n" }, () => {
     write_file("--all", "offer B\ndiscount 200\n")
     write_file("w.csv", "sku,offer\n")
     options = "--all --sku=--all --withhold=w.csv --withhold=w.csv"
@@ -660,7 +664,7 @@ fn expect_repeat(command: Str, option: Str) {
 }
 
 test "unknown skus are warned of last, and count like any warning" with scenarios {
-  with_toy("offer A\ndiscount 30%\n", () => {
+  with_inputs(Inputs { offers: "offer A\ndiscount 30%\n" }, () => {
     write_file("w.csv", "sku,offer\nZ,A\nP,A\nGONE,A\nZ,A\n")
     write_file("empty", "")
     command = "{each("check", "groups --sku P", "plan")} c.csv r.offers --withhold w.csv"
@@ -674,7 +678,7 @@ test "unknown skus are warned of last, and count like any warning" with scenario
 }
 
 test "the whole report of plan" with scenarios {
-  rules = """
+  offers = """
     offer CARD10
      discount 10%
      payments card
@@ -713,16 +717,14 @@ test "the whole report of plan" with scenarios {
 
     """
 
-  with_toy(rules, () => {
-    write_catalog("ROBOT,toys,1000,700\nKITE,toys,500,460\nBALL,toys,200,144\n")
+  products = "ROBOT,toys,1000,700\nKITE,toys,500,460\nBALL,toys,200,144\n"
+  with_inputs(Inputs { offers, products }, () => {
     expect run_command("plan c.csv r.offers") == CommandResult { stdout: report }
   })
 }
 
-fn write_catalog(rows: Str) { write_file("c.csv", "sku,category,price,floor\n{rows}") }
-
 test "a plan can't mend a floor that promised offers break" with scenarios {
-  rules = """
+  offers = """
     offer A
      discount 15%
      priority promised
@@ -764,23 +766,23 @@ test "a plan can't mend a floor that promised offers break" with scenarios {
 
     """
 
-  with_toy(rules, () => {
-    write_catalog("P,toys,1000,800\nQ,books,1000,700\n")
+  with_inputs(Inputs { offers, products: "P,toys,1000,800\nQ,books,1000,700\n" }, () => {
     expect run_command("plan c.csv r.offers") == CommandResult { exit_code: 1, stdout: report }
   })
 }
 
 test "with nothing to withhold, plan prints only check's report" with scenarios {
-  rules = [0, 1, 2].map(n => "offer N{n}\ndiscount 15%\npriority promised\n").join("")
-  with_toy(rules, () => {
+  offers = [0, 1, 2].map(n => "offer N{n}\ndiscount 15%\npriority promised\n").join("")
+  with_inputs(Inputs { offers }, () => {
     arguments = "c.csv r.offers {each("", "--max-stacks 1", "--steps 0")}"
     expect run_command("plan {arguments}") == run_command("check {arguments}")
   })
 }
 
 test "a plan's lists are cut as usual, but not its count of unfinished searches" with scenarios {
-  with_toy(List.filled_by(12, n => "offer N{n}\ndiscount 1\n").join(""), () => {
-    write_catalog(List.filled_by(11, n => "P{n},toys,1000,800\n").join(""))
+  offers = List.filled_by(12, n => "offer N{n}\ndiscount 1\n").join("")
+  products = List.filled_by(11, n => "P{n},toys,1000,800\n").join("")
+  with_inputs(Inputs { offers, products }, () => {
     short = run_command("plan c.csv r.offers --steps 0")
     expect short.exit_code == 0 and short.stdout.starts_with("== Offers to withhold: 12 ==\n")
     expect short.stdout.contains(
@@ -795,7 +797,7 @@ test "a plan's lists are cut as usual, but not its count of unfinished searches"
 }
 
 test "a plan is saved as CSV, checked later, and kept by the next plan" with scenarios {
-  rules = """
+  offers = """
     offer LOW
      discount 10
      priority 4
@@ -824,8 +826,8 @@ test "a plan is saved as CSV, checked later, and kept by the next plan" with sce
 
     """
 
-  with_toy(rules, () => {
-    write_catalog(`"TV,32""",home,1000,700` + "\nFAN,home,1000,850\nMAT,home,1000,590\n")
+  products = `"TV,32""",home,1000,700` + "\nFAN,home,1000,850\nMAT,home,1000,590\n"
+  with_inputs(Inputs { offers, products }, () => {
     report = run_command("plan c.csv r.offers").stdout
     expect report.starts_with("== Offers to withhold: 4 ==\n\nA (Home, Kitchen), from 2 products:")
     expect run_command("plan c.csv r.offers --csv")
@@ -840,14 +842,14 @@ test "a plan is saved as CSV, checked later, and kept by the next plan" with sce
 }
 
 test "a list of categories matches whole levels, and so does except" with scenarios {
-  rules = """
+  offers = """
     offer A
      discount 100
      categories fashion/brand2, fashion/brand1, fashion/brand, fashion/brand1/shoes
      except fashion/brand1/bags
     """
 
-  rows = """
+  products = """
     ONE,Fashion/Brand1,1000,950
     TEN,fashion/brand10,1000,950
     SHOE,fashion/brand1/shoes,1000,950
@@ -856,8 +858,7 @@ test "a list of categories matches whole levels, and so does except" with scenar
     TOP,fashion,1000,950
     """
 
-  with_toy(rules, () => {
-    write_catalog(rows)
+  with_inputs(Inputs { offers, products }, () => {
     planned = run_command("plan c.csv r.offers --csv")
     expect planned.exit_code == 4
     expect planned.stdout == "sku,offer,team,reason\nONE,A,,floor\nSHOE,A,,floor\nTWO,A,,floor\n"
@@ -866,7 +867,8 @@ test "a list of categories matches whole levels, and so does except" with scenar
 }
 
 test "a plan that withholds nothing is a header alone, or an empty list" with scenarios {
-  with_toy("offer A\n discount 15%\n group deals\noffer B\n discount 20%\n group deals\n", () => {
+  offers = "offer A\n discount 15%\n group deals\noffer B\n discount 20%\n group deals\n"
+  with_inputs(Inputs { offers }, () => {
     write_file("w.csv", "sku,offer,team,reason\n")
     report = run_command("check c.csv r.offers").stdout
     expect run_command("plan c.csv r.offers --csv --withhold w.csv")
@@ -879,9 +881,8 @@ test "a plan that withholds nothing is a header alone, or an empty list" with sc
 }
 
 test "a plan's JSON ends with its rows, given or not" with scenarios {
-  rules = "offer A\n discount 50\n team Toys\noffer B\n discount 150\noffer C\n discount 180\n"
-  with_toy(rules, () => {
-    write_catalog("P,toys,1000,800\nQ,toys,1000,620\n")
+  offers = "offer A\n discount 50\n team Toys\noffer B\n discount 150\noffer C\n discount 180\n"
+  with_inputs(Inputs { offers, products: "P,toys,1000,800\nQ,toys,1000,620\n" }, () => {
     write_file("w.csv", "sku,offer\nGONE,A\nP,A\nGONE,B\n")
     expect run_command("plan c.csv r.offers --withhold w.csv --json") == held_back(
       `{"verdict":"safe","rounding":"half-up","dangerous_stacks":[],"order_dependent_pairs":[],`
@@ -926,9 +927,8 @@ const overlapping_groups = """
    group app
   """
 
-// Runs a command on these rows of the catalog, and these of a --withhold file.
-fn run_withholding(command: Str, catalog_rows: Str, rows: Str) -> CommandResult {
-  write_catalog(catalog_rows)
+// Runs a command with these rows in w.csv, as its --withhold file.
+fn run_withholding(command: Str, rows: Str) -> CommandResult {
   write_file("w.csv", "sku,offer\n{rows}")
   run_command("{command} c.csv r.offers --withhold w.csv")
 }
@@ -942,9 +942,8 @@ test "check passes a product that's opted out of a group" with scenarios {
 
     """
 
-  with_toy(toy_offers, () => {
-    expect run_withholding("check", "ROBOT,toys,1000,720\n", "ROBOT,coupons\n")
-      == CommandResult { stdout: report }
+  with_inputs(Inputs { offers: toy_offers, products: "ROBOT,toys,1000,720\n" }, () => {
+    expect run_withholding("check", "ROBOT,coupons\n") == CommandResult { stdout: report }
   })
 }
 
@@ -966,9 +965,9 @@ test "a group's row does nothing for another product" with scenarios {
 
     """
 
-  with_toy(overlapping_groups, () => {
-    expect run_withholding("check", "P,toys,1000,860\nQ,toys,1000,860\n", "P,Coupons\n")
-      == CommandResult { exit_code: 1, stdout: report }
+  products = "P,toys,1000,860\nQ,toys,1000,860\n"
+  with_inputs(Inputs { offers: overlapping_groups, products }, () => {
+    expect run_withholding("check", "P,Coupons\n") == CommandResult { exit_code: 1, stdout: report }
   })
 }
 
@@ -985,9 +984,8 @@ test "groups leaves out a withheld group" with scenarios {
 
     """
 
-  with_toy(overlapping_groups, () => {
-    expect run_withholding("groups --sku P", "P,toys,1000,850\n", "P,app\n")
-      == CommandResult { stdout: report }
+  with_inputs(Inputs { offers: overlapping_groups, products: "P,toys,1000,850\n" }, () => {
+    expect run_withholding("groups --sku P", "P,app\n") == CommandResult { stdout: report }
   })
 }
 
@@ -1013,15 +1011,16 @@ test "a plan lists a group's offers one by one" with scenarios {
 
     """
 
-  with_toy(overlapping_groups, () => {
-    expect run_withholding("plan", "P,toys,1000,900\nQ,toys,1000,800\n", "P,app\n")
-      == CommandResult { stdout: report }
+  products = "P,toys,1000,900\nQ,toys,1000,800\n"
+  with_inputs(Inputs { offers: overlapping_groups, products }, () => {
+    expect run_withholding("plan", "P,app\n") == CommandResult { stdout: report }
   })
 }
 
 test "a plan lists only the offers of all that the product could have" with scenarios {
-  with_toy(toy_offers, () => {
-    saved = run_withholding("plan --csv", "ROBOT,toys,1000,700\nBOOK,books,500,500\n", "BOOK,ALL\n")
+  products = "ROBOT,toys,1000,700\nBOOK,books,500,500\n"
+  with_inputs(Inputs { offers: toy_offers, products }, () => {
+    saved = run_withholding("plan --csv", "BOOK,ALL\n")
     expect saved.exit_code == 0 and saved.stderr.contains("Offers to withhold")
     expect saved.stdout == """
       sku,offer,team,reason
@@ -1034,9 +1033,10 @@ test "a plan lists only the offers of all that the product could have" with scen
 }
 
 test "an offer that several rows withhold is listed once" with scenarios {
-  with_toy(toy_offers, () => {
+  products = "ROBOT,toys,1000,900\nKITE,toys,500,360\n"
+  with_inputs(Inputs { offers: toy_offers, products }, () => {
     rows = "KITE,coupons\nKITE,SAVE50\nKITE,SAVE100\nROBOT,banks\nROBOT,all\n"
-    saved = run_withholding("plan --csv", "ROBOT,toys,1000,900\nKITE,toys,500,360\n", rows)
+    saved = run_withholding("plan --csv", rows)
     expect saved.exit_code == 0 and saved.stderr.contains("Offers to withhold")
     expect saved.stdout == """
       sku,offer,team,reason
@@ -1052,9 +1052,9 @@ test "an offer that several rows withhold is listed once" with scenarios {
 }
 
 test "an unknown sku's rows for a group or all get one warning" with scenarios {
-  with_toy(overlapping_groups, () => {
+  with_inputs(Inputs { offers: overlapping_groups, products: "P,toys,1000,900\n" }, () => {
     rows = "GONE,all\nP,coupons\nGONE,app\n"
-    expect run_withholding("plan --json", "P,toys,1000,900\n", rows) == held_back(
+    expect run_withholding("plan --json", rows) == held_back(
       `{"verdict":"safe","rounding":"half-up","dangerous_stacks":[],"order_dependent_pairs":[],`
         + `"products":[{"sku":"P","verdict":"safe"}],`
         + `"warnings":["w.csv names GONE, which isn't in the catalog"],`
@@ -1067,9 +1067,10 @@ test "an unknown sku's rows for a group or all get one warning" with scenarios {
 
 test "a promised offer still counts against a product that's opted out of all" with scenarios {
   (floor, code) = each(("700", 0), ("700.01", 1))
-  with_toy("offer A\ndiscount 30%\npriority promised\noffer B\ndiscount 1\n", () => {
+  offers = "offer A\ndiscount 30%\npriority promised\noffer B\ndiscount 1\n"
+  with_inputs(Inputs { offers, products: "P,toys,1000,{floor}\n" }, () => {
     for command in ["check", "groups --sku P", "plan"] {
-      result = run_withholding(command, "P,toys,1000,{floor}\n", "P,all\n")
+      result = run_withholding(command, "P,all\n")
       expect result.exit_code == code and result.stderr == ""
     }
 
@@ -1079,8 +1080,8 @@ test "a promised offer still counts against a product that's opted out of all" w
 }
 
 test "an opt-out file beside the saved plan covers a late coupon" with scenarios {
-  with_toy(overlapping_groups, () => {
-    write_file("saved", run_withholding("plan --csv", "P,toys,1000,900\n", "P,coupons\n").stdout)
+  with_inputs(Inputs { offers: overlapping_groups, products: "P,toys,1000,900\n" }, () => {
+    write_file("saved", run_withholding("plan --csv", "P,coupons\n").stdout)
     write_file("late", "offer LATE\ndiscount 500\ngroup coupons\n")
     command = "check c.csv r.offers late --withhold saved"
     expect run_command(command).exit_code == 1
@@ -1089,8 +1090,8 @@ test "an opt-out file beside the saved plan covers a late coupon" with scenarios
 }
 
 test "a misspelled group is refused" with scenarios {
-  with_toy(overlapping_groups, () => {
-    expect run_withholding("check", "P,toys,1000,900\n", "P,coupons\nP,coupon\n")
+  with_inputs(Inputs { offers: overlapping_groups, products: "P,toys,1000,900\n" }, () => {
+    expect run_withholding("check", "P,coupons\nP,coupon\n")
       == refusal("w.csv:3: there's no offer called coupon")
   })
 }
@@ -1098,10 +1099,8 @@ test "a misspelled group is refused" with scenarios {
 test "plan reports what check does with its saved plan" (seed: u64, steps: u8) with scenarios {
   var world = model.random_world(seed)
   world.prioritize(seed)
-  with_tool(() => {
-    write_file("catalog", world.catalog_file())
-    write_file("rules", world.rule_file())
-    arguments = "catalog rules --steps {steps}"
+  with_inputs(Inputs.of_world(world), () => {
+    arguments = "c.csv r.offers --steps {steps}"
     saved = run_command("plan {arguments} --csv")
     write_file("saved", saved.stdout)
     checked = run_command("check {arguments} --withhold saved")
@@ -1123,11 +1122,9 @@ test "a saved plan needs no opt-out file to give its verdicts" (seed: u64, steps
     world.items[at].withheld.map(id => "p{at},o{id},,given")
   })
 
-  with_tool(() => {
-    write_file("catalog", world.catalog_file())
-    write_file("rules", world.rule_file())
+  with_inputs(Inputs.of_world(world), () => {
     write_file("opt-outs", opt_outs)
-    arguments = "catalog rules --steps {steps}"
+    arguments = "c.csv r.offers --steps {steps}"
     saved = run_command("plan {arguments} --withhold opt-outs --csv").stdout
     expect saved.lines().filter(line => line.ends_with(",given")).join("\n")
       == given.flat_map(rows => rows).join("\n")
@@ -1142,7 +1139,7 @@ test "a saved plan needs no opt-out file to give its verdicts" (seed: u64, steps
 
 // Changes one byte of each file, or cuts the file short there.
 test "damaged input is refused or checked, with no panic or hang" (position: u16, new_byte: u8?) {
-  sources = [settings + offers, products].map(text => {
+  sources = [shop.rule_file(), shop.catalog_file()].map(text => {
     var bytes = copy text.bytes
     index = Int(position) % bytes.size
     if new_byte is some(byte) { bytes[index] = byte } else { bytes.truncate(index) }
@@ -1160,8 +1157,8 @@ test "damaged input is refused or checked, with no panic or hang" (position: u16
 }
 
 test "a reader that goes away ends the tool with 141" with scenarios {
-  with_tool(() => {
-    process = start_command("check catalog sale offers")
+  with_inputs(shop, () => {
+    process = start_command("check c.csv r.offers")
     process.close_output()
     expect process.wait_for_exit(1m) == 141
   })

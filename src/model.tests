@@ -204,8 +204,10 @@ pub fn World.rule_file(self) -> Text {
   text
 }
 
-pub fn World.catalog_file(self) -> Text {
-  var text = "sku,category,price,floor\n"
+pub fn World.catalog_file(self) -> Text { "sku,category,price,floor\n{@catalog_rows()}" }
+
+pub fn World.catalog_rows(self) -> Text {
+  var text = ""
   for index, item in @items {
     text.add("p{index},{item.path},{written(item.price)},{written(item.floor)}\n")
   }
