@@ -5,23 +5,23 @@ import server/scenarios { CommandResult, run_command, start_command, write_file 
 import ./model
 
 // What a test's files hold. By default there's one toy, at ₹1,000 with a floor of ₹800.
-data Inputs {
+pub data Inputs {
   settings: Text = "sale 2027-10-25 to 2027-10-31\naccepts upi, card\nrounding half-up\n",
   offers: Text = "",
   products: Text = "P,toys,1000,800\n",  // The catalog's rows.
 }
 
-fn Inputs.of_world(world: model.World) -> Inputs {
+pub fn Inputs.of_world(world: model.World) -> Inputs {
   Inputs { settings: "", offers: world.rule_file(), products: world.catalog_rows() }
 }
 
-fn Inputs.rule_file(self) -> Text { @settings + @offers }
+pub fn Inputs.rule_file(self) -> Text { @settings + @offers }
 
-fn Inputs.catalog_file(self) -> Text { "sku,category,price,floor\n{@products}" }
+pub fn Inputs.catalog_file(self) -> Text { "sku,category,price,floor\n{@products}" }
 
 // Runs the scene on a machine that has the catalog in c.csv, and the sale and its offers in
 // r.offers.
-fn with_inputs(inputs: Inputs, scene: fn()) {
+pub fn with_inputs(inputs: Inputs, scene: fn()) {
   (catalog_file, rule_file) = (inputs.catalog_file(), inputs.rule_file())
   files = [("c.csv", catalog_file.bytes), ("r.offers", rule_file.bytes)]
   scenarios.run(main, autostart: false, files: files, scene)
@@ -46,215 +46,22 @@ const shop_offers = """
   """
 
 // Two of these offers take the kite below its floor, and one takes the pen right down to its own.
-const shop = Inputs {
+pub const shop = Inputs {
   settings: "sale 2027-10-10 to 2027-10-20\naccepts upi, card\nrounding down\n",
   offers: shop_offers,
   products: "KITE,toys/kites,999.99,850\nPEN,office,80,30\n",
 }
 
-fn refusal(message: Str) -> CommandResult {
+pub fn refusal(message: Str) -> CommandResult {
   CommandResult { exit_code: 2, stderr: "stackcheck: {message}\n" }
 }
 
-fn held_back(report: Str) -> CommandResult {
+pub fn held_back(report: Str) -> CommandResult {
   CommandResult {
     exit_code: 4,
     stdout: report,
     stderr: "stackcheck: the warnings may mean lost rules. Mend them, or use --allow-warnings\n",
   }
-}
-
-test "the whole report of check" with scenarios {
-  report = """
-    == Dangerous stacks: 1 ==
-
-    TENTH + CARD100 breaks the floor of 1 product:
-      KITE
-      For example, KITE on 2027-10-12, paid by card:
-        list price                                     ₹999.99
-        TENTH (Toys)  10% off up to ₹500.00   -₹99.99  ₹900.00
-        CARD100       ₹100.00 off            -₹100.00  ₹800.00
-      That's ₹50.00 below its floor of ₹850.00.
-
-    == Order-dependent pairs: 1 ==
-
-    TENTH + CARD100: the order changes the price of 1 product
-      By up to ₹10.00, for KITE on 2027-10-12, paid by card:
-        TENTH, then CARD100  ₹800.00
-        CARD100, then TENTH  ₹810.00
-
-    Checked 3 offers against 2 products, rounding discounts down.
-        1  can be sold below the floor
-        0  undecided
-        1  safe
-
-    """
-
-  with_inputs(shop, () => {
-    expect run_command("check c.csv r.offers") == CommandResult { exit_code: 1, stdout: report }
-  })
-}
-
-test "a safe sale exits with 0, but with 3 if its search is left unfinished" with scenarios {
-  with_inputs(Inputs { ..shop, products: shop.products.replace("850", "800") }, () => {
-    expect run_command("check c.csv r.offers").exit_code == 0
-
-    hurried = run_command("check c.csv r.offers --steps 2")
-    expect hurried.exit_code == 3
-    expect hurried.stdout.contains("Any stack above may also break these products' floors")
-    expect hurried.stdout.contains(
-      "NOT known to be safe. Raise --steps to decide (1 product):\n  KITE\n"
-    )
-    expect hurried.stdout.ends_with("1  undecided\n    1  safe\n")
-  })
-}
-
-test "a stack is reported once, with its deepest breach, and a cut list is flagged" with scenarios {
-  products = shop.products + "BALL,toys,1000,900\nTOP,toys,600,490\n"
-  with_inputs(Inputs { ..shop, products }, () => {
-    report = run_command("check c.csv r.offers --max-stacks 1").stdout
-    expect report.contains("3 products:\n  KITE, BALL, TOP\n  For example, BALL on")
-    expect not report.contains("Unfinished")
-  })
-
-  with_inputs(Inputs { ..shop, products: shop.products + "BALL,toys,1000,999\n" }, () => {
-    expect run_command("check c.csv r.offers --max-stacks 1").stdout
-      .contains("Raise --max-stacks to list them (1 product):\n  BALL\n")
-  })
-}
-
-test "the whole report of groups" with scenarios {
-  report = """
-    == Groups that can apply together: 1 ==
-
-    UPI50 takes off at most ₹50.00.
-      For example, PEN on 2027-10-10, paid by upi:
-        list price                       ₹80.00
-        UPI50       ₹50.00 off  -₹50.00  ₹30.00
-
-    PEN, with a floor of ₹30.00, is safe.
-
-    """
-
-  with_inputs(shop, () => {
-    expect run_command("groups c.csv r.offers --sku PEN") == CommandResult { stdout: report }
-    expect run_command("groups c.csv r.offers --sku KITE").exit_code == 1
-    expect run_command("groups c.csv r.offers --sku INK")
-      == refusal("c.csv: there's no product INK")
-  })
-}
-
-test "groups flags a list or a price that it hasn't settled" with scenarios {
-  with_inputs(shop, () => {
-    hurried = run_command("groups c.csv r.offers --sku PEN --steps 0")
-    expect hurried.exit_code == 3 and hurried.stdout.contains("There may be other groups.")
-  })
-
-  offers = List.filled_by(20, n => "offer N{n}\ndiscount 1.{n + 10}%\n").join("")
-  with_inputs(Inputs { ..shop, offers }, () => {
-    bounded = run_command("groups c.csv r.offers --sku PEN --steps 5000")
-    expect bounded.exit_code == 0 and bounded.stdout.contains("That's a bound.")
-    expect bounded.stdout.contains("The lowest price of 1 group is only bounded.")
-  })
-}
-
-// A ₹1,000 product with a floor of ₹500, and offers of ₹10 whose payment methods overlap.
-fn overlapping_payments(count: Size, other_offers: Str = "") -> Inputs {
-  by_turns = List.filled_by(count, n => {
-    "offer O{n}\ndiscount 10\npayments upi, {if n % 2 == 0 { "card" } else { "wallet" }}\n"
-  })
-
-  Inputs {
-    settings: "sale 2027-10-25 to 2027-10-31\naccepts upi, card, wallet\nrounding down\n",
-    offers: by_turns.join("") + other_offers,
-    products: "P,toys,1000,500\n",
-  }
-}
-
-// The lines of a receipt for these offers of ₹10, with their columns closed up.
-fn tens_off(price: Int, ids: [Int]) -> Text {
-  List
-    .filled_by(ids.size, at => {
-      "O{ids[at]} ₹10.00 off -₹10.00 ₹{price - 10 * (at + 1)}.00\n"
-    })
-    .join("")
-}
-
-fn closed_up(report: Str) -> Text {
-  report.lines().map(line => "{line.words().list().join(" ")}\n").join("")
-}
-
-test "48 offers whose payment methods overlap are one group" with scenarios {
-  ids = List.filled_by(48, n => n)
-  report = """
-    == Groups that can apply together: 1 ==
-
-    {ids.map(n => "O{n}").join(" + ")} takes off at most ₹480.00.
-    For example, P on 2027-10-25, paid by upi:
-    list price ₹1,000.00
-    {tens_off(1000, ids)}
-    P, with a floor of ₹500.00, is safe.
-
-    """
-
-  with_inputs(overlapping_payments(48), () => {
-    found = run_command("groups c.csv r.offers --sku P")
-    expect found.exit_code == 0 and closed_up(found.stdout) == report
-  })
-}
-
-test "overlapping payment methods don't hide an offer that breaks the floor" with scenarios {
-  ids = List.filled_by(24, n => n)
-  for_wallets = ids.filter(n => n % 2 == 1)
-  report = """
-    == Groups that can apply together: 2 ==
-
-    {for_wallets.map(n => "O{n}").join(" + ")} + BIG takes off at most ₹720.00.
-    For example, P on 2027-10-25, paid by wallet:
-    list price ₹1,000.00
-    BIG 60% off -₹600.00 ₹400.00
-    {tens_off(400, for_wallets)}That's ₹220.00 below its floor of ₹500.00.
-
-    {ids.map(n => "O{n}").join(" + ")} takes off at most ₹240.00.
-    For example, P on 2027-10-25, paid by upi:
-    list price ₹1,000.00
-    {tens_off(1000, ids)}
-    P, with a floor of ₹500.00, can be sold below the floor.
-
-    """
-
-  with_inputs(overlapping_payments(24, "offer BIG\ndiscount 60%\npayments wallet\n"), () => {
-    found = run_command("groups c.csv r.offers --sku P")
-    expect found.exit_code == 1 and closed_up(found.stdout) == report
-  })
-}
-
-test "groups prints a bound as the most that's taken off, and not its example" with scenarios {
-  // These leave ₹20.16 of ₹80 in any order, and the bound allows a paisa for each rounding.
-  offers = [10, 20, 30, 50].map(n => "offer N{n}\ndiscount {n}%\n").join("")
-  (floor, finding, code) = each(
-    ("20.12", "is safe", 0),
-    ("20.13", "is NOT known to be safe", 3),
-    ("20.17", "can be sold below the floor", 1),
-  )
-
-  products = shop.products.replace("80,30", "80,{floor}")
-  with_inputs(Inputs { ..shop, offers, products }, () => {
-    result = run_command("groups c.csv r.offers --sku PEN --steps 40")
-    expect result.stdout.contains(
-      "takes off at most ₹59.88.\n  That's a bound. The most that was found is ₹59.84.\n"
-    )
-    expect result.stdout.ends_with("PEN, with a floor of ₹{floor}, {finding}.\n")
-    expect result.exit_code == code
-  })
-}
-
-test "a search that runs out of steps after a breach is flagged too" with scenarios {
-  with_inputs(shop, () => {
-    result = run_command("check c.csv r.offers --steps 8")
-    expect result.exit_code == 1
-    expect result.stdout.contains("Raise --steps to look further (1 product):\n  KITE\n")
-  })
 }
 
 test "--json changes the report, and not the exit code" with scenarios {
@@ -549,15 +356,6 @@ test "a warning only turns 0 into 4, and --allow-warnings only turns it back" wi
       expect run_command("{sound} empty")
         == if code == 0 { held_back(allowed.stdout) } else { allowed }
     }
-  })
-}
-
-test "priorities don't change what check and groups find" with scenarios {
-  with_inputs(shop, () => {
-    ranked = shop.offers.replace("team Toys", "team Toys\npriority promised") + "\npriority 9"
-    write_file("ranked", shop.settings + ranked)
-    command = each("check", "groups --sku KITE")
-    expect run_command("{command} c.csv ranked") == run_command("{command} c.csv r.offers")
   })
 }
 
