@@ -18,10 +18,7 @@ test "with offers withheld, a product's stacks, pairs and groups are the model's
   found = run(stacking, [product], Limits { steps: 100_000_000, stacks: 100_000 })
 
   expect found.dangers.map(danger => ids_of(danger.deepest.order)).sorted()
-    == stacks.filter(stack => {
-      lowest[stack] < item.floor
-        and stack.all(id => lowest[stack.filter(each => each != id)] >= item.floor)
-    })
+    == model.dangerous_stacks(lowest, item.floor)
 
   gaps = found.pairs.map(pair => pair.widest)
   expect gaps.map(gap => [Int(gap.first), gap.second].sorted()).sorted() == stacks.filter(stack => {
@@ -29,8 +26,6 @@ test "with offers withheld, a product's stacks, pairs and groups are the model's
       and world.price_after(item.price, stack) != world.price_after(item.price, stack.reversed())
   })
 
-  singles = stacks.filter(stack => stack.size == 1)
   survey = groups.survey(stacking, product, 1_000_000_000)
-  expect survey.groups.map(group => ids_of(group.cheapest)).sorted()
-    == stacks.filter(stack => not singles.any(one => lowest.has((stack + one).sorted())))
+  expect survey.groups.map(group => ids_of(group.cheapest)).sorted() == model.largest_groups(stacks)
 }

@@ -52,13 +52,6 @@ test "twenty groups of five are settled without visiting their stacks" {
   expect check(stacking, product("10000", "3585"), quick).verdict() == :breaks_floor
 }
 
-fn dangerous_in_model(world: model.World, item: model.Item) -> List<List<Int>> {
-  breaking = world.stacks(item).filter(stack => world.lowest_price(item.price, stack) < item.floor)
-  breaking
-    .filter(stack => not breaking.any(part => part != stack and part.all(id => stack.has(id))))
-    .sorted()
-}
-
 test "the dangerous stacks are exactly the model's, and no small budget certifies a breach" (
   seed: u64,
   steps: u8,
@@ -67,14 +60,14 @@ test "the dangerous stacks are exactly the model's, and no small budget certifie
 
   // Two of the floors are at the lowest price and a paisa above, where a slip would show.
   for margin in 0..2 {
-    item = world.items[margin]
-    prices = world.stacks(item).map(stack => world.lowest_price(item.price, stack))
+    prices = world.lowest_by_every_order(world.items[margin]).values()
     world.items[margin].floor = (prices.min() else panic("the empty stack has a price")) + margin
   }
 
   stacking = fixtures.stacking_of(world.rule_file())
   for index, item in fixtures.products_of(world.catalog_file()) {
-    expected = dangerous_in_model(world, world.items[index])
+    lowest = world.lowest_by_every_order(world.items[index])
+    expected = model.dangerous_stacks(lowest, world.items[index].floor)
     outcome = check(stacking, item, ample)
     expect outcome.stacks() == expected and outcome.stop is none
 
@@ -96,12 +89,8 @@ test "the dangerous stacks of a large sale are the model's" (seed: u64) {
   stacking = fixtures.stacking_of(world.rule_file())
   first = fixtures.products_of(world.catalog_file())[0]
   for floor in [prices[0], prices[0] + 1, prices[prices.size / 4]] {
-    expected = lowest.keys().filter(stack => {
-      lowest[stack] < floor and stack.all(id => lowest[stack.filter(each => each != id)] >= floor)
-    })
-
     limits = Limits { steps: 100_000_000, stacks: 100_000 }
     outcome = check(stacking, Product { ..first, floor }, limits)
-    expect outcome.stacks() == expected.sorted() and outcome.stop is none
+    expect outcome.stacks() == model.dangerous_stacks(lowest, floor) and outcome.stop is none
   }
 }

@@ -28,9 +28,7 @@ test "the groups and their prices are the model's, and a hurried survey claims n
   world = model.random_world(seed)
   item = world.items[0]
   stacks = world.stacks(item)
-  largest = stacks.filter(
-    stack => not stacks.any(other => other.size > stack.size and stack.all(id => other.has(id)))
-  )
+  largest = model.largest_groups(stacks)
   is_safe = stacks.all(stack => world.lowest_price(item.price, stack) >= item.floor)
 
   stacking = fixtures.stacking_of(world.rule_file())
@@ -39,7 +37,7 @@ test "the groups and their prices are the model's, and a hurried survey claims n
   expect full.has_every_group and full.groups.all(group => group.is_exact())
   for found in [full, survey(stacking, first, steps)] {
     expect found.stacks().all(stack => largest.has(stack))
-    if found.has_every_group { expect found.stacks() == largest.sorted() }
+    if found.has_every_group { expect found.stacks() == largest }
     if found.verdict() is not :undecided { expect (found.verdict() is :safe) == is_safe }
     for group in found.groups {
       order = group.cheapest.offers
@@ -52,13 +50,11 @@ test "the groups and their prices are the model's, and a hurried survey claims n
 test "the groups of a large sale and their prices are the model's" (seed: u64) {
   world = model.large_world(seed)
   lowest = world.lowest_prices(world.items[0])
-  eligible = lowest.keys().filter(stack => stack.size == 1)
-  largest =
-    lowest.keys().filter(stack => not eligible.any(one => lowest.has((stack + one).sorted())))
+  largest = model.largest_groups(lowest.keys())
 
   stacking = fixtures.stacking_of(world.rule_file())
   found = survey(stacking, fixtures.products_of(world.catalog_file())[0], 1_000_000_000)
-  expect found.has_every_group and found.stacks() == largest.sorted()
+  expect found.has_every_group and found.stacks() == largest
   for group in found.groups {
     expect group.is_exact()
     expect group.lowest_possible == lowest[group.cheapest.offers.map(id => Int(id)).sorted()]
@@ -125,14 +121,12 @@ test "a few dozen offers with only a few groups are decided with the usual steps
     }
   }
 
-  largest = fullest.keys().filter(
-    stack => not fullest.any(other => other.size > stack.size and stack.all(id => other.has(id)))
-  )
+  largest = model.largest_groups(fullest.keys())
   most_off = largest.map(stack => stack.sum(id => drawn[id].rupees)).max() else 0
   spare = rng.below(2)
   stacking = fixtures.stacking_of(rule_file(drawn, method_count))
   found = survey(stacking, product("2000", "{2001 - most_off - spare}"), 1_000_000)
-  expect found.has_every_group and found.stacks() == largest.sorted()
+  expect found.has_every_group and found.stacks() == largest
   expect found.verdict() == if spare == 1 { :safe } else { :breaks_floor }
 }
 

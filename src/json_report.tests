@@ -31,13 +31,6 @@ fn expect_real(world: model.World, example: Example) {
   expect example.paid_paise == item.price - example.offers.sum(step => step.discount_paise)
 }
 
-fn is_dangerous(world: model.World, item: model.Item, stack: List<Int>) -> Bool {
-  lowest = world.lowest_prices(item)
-  lowest.get(stack) is some(price)
-    and price < item.floor
-    and stack.all(id => lowest[stack.filter(each => each != id)] >= item.floor)
-}
-
 test "the model accepts every example that's printed, and agrees with every verdict" (seed: u64) {
   world = model.random_world(seed)
   stacking = fixtures.stacking_of(world.rule_file())
@@ -50,7 +43,8 @@ test "the model accepts every example that's printed, and agrees with every verd
 
     ids = stack.example.offers.map(step => number_in(step.name)).sorted()
     for index, item in world.items {
-      expect stack.skus.has("p{index}") == is_dangerous(world, item, ids)
+      dangerous = model.dangerous_stacks(world.lowest_prices(item), item.floor)
+      expect stack.skus.has("p{index}") == dangerous.has(ids)
     }
   }
 

@@ -285,6 +285,11 @@ pub fn World.lowest_price(self, price: Int, stack: [Int]) -> Int {
   lowest
 }
 
+// Returns each stack's lowest price, with no shortcut.
+pub fn World.lowest_by_every_order(self, item: Item) -> Map<List<Int>, Int> {
+  Map.of(@stacks(item), stack => (stack, @lowest_price(item.price, stack)))
+}
+
 // Returns each stack's lowest price, where there are too many orders to try. A lower price never
 // ends up as the higher one, so it tries each offer last, after the cheapest order of the others.
 pub fn World.lowest_prices(self, item: Item) -> Map<List<Int>, Int> {
@@ -296,6 +301,31 @@ pub fn World.lowest_prices(self, item: Item) -> Map<List<Int>, Int> {
 
   lowest
 }
+
+// Given each stack's lowest price, returns the stacks that break the floor and have no smaller part
+// that does.
+pub fn dangerous_stacks(lowest: Map<List<Int>, Int>, floor: Int) -> List<List<Int>> {
+  var dangerous = List<List<Int>>()
+  for stack in lowest.keys().sorted_by(stack => stack.size) {
+    if lowest[stack] < floor and not dangerous.any(part => is_part_of(part, stack)) {
+      dangerous.push(stack)
+    }
+  }
+
+  dangerous.sorted()
+}
+
+// Returns the stacks that are part of no larger one.
+pub fn largest_groups(stacks: [List<Int>]) -> List<List<Int>> {
+  var largest = List<List<Int>>()
+  for stack in stacks.sorted_by(stack => -stack.size) {
+    if not largest.any(group => is_part_of(stack, group)) { largest.push(stack) }
+  }
+
+  largest.sorted()
+}
+
+fn is_part_of(part: [Int], whole: [Int]) -> Bool { part.all(id => whole.has(id)) }
 
 // Returns the offers that a plan withholds for the floor, given the item's `lowest_prices`.
 pub fn World.plan(self, item: Item, lowest: Map<List<Int>, Int>) -> List<Int> {
@@ -317,7 +347,7 @@ pub fn World.plan(self, item: Item, lowest: Map<List<Int>, Int>) -> List<Int> {
 
 // Whether some of these offers can take the item below its floor.
 pub fn can_break(item: Item, lowest: Map<List<Int>, Int>, offers: [Int]) -> Bool {
-  lowest.any((stack, price) => price < item.floor and stack.all(id => offers.has(id)))
+  lowest.any((stack, price) => price < item.floor and is_part_of(stack, offers))
 }
 
 test "the model's shortcuts agree with trying every set and every order" (seed: u64) {
