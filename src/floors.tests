@@ -1,10 +1,10 @@
-import ./fixtures { offers, product }
+import ./fixtures { as_stack, offers, product }
 import ./model
 
 const ample = Limits { steps: 1_000_000, stacks: 1000 }
 
 fn Outcome.stacks(self) -> List<List<Int>> {
-  @breaches.map(breach => breach.offers.map(id => Int(id)).sorted()).sorted()
+  @breaches.map(breach => as_stack(breach.offers)).sorted()
 }
 
 test "a price exactly at the floor is safe, and a paisa below it isn't" {
@@ -64,8 +64,8 @@ test "the dangerous stacks are exactly the model's, and no small budget certifie
     world.items[margin].floor = (prices.min() else panic("the empty stack has a price")) + margin
   }
 
-  stacking = fixtures.stacking_of(world.rule_file())
-  for index, item in fixtures.products_of(world.catalog_file()) {
+  (stacking, products) = fixtures.load(world)
+  for index, item in products {
     lowest = world.lowest_by_every_order(world.items[index])
     expected = model.dangerous_stacks(lowest, world.items[index].floor)
     outcome = check(stacking, item, ample)
@@ -77,7 +77,7 @@ test "the dangerous stacks are exactly the model's, and no small budget certifie
     for breach in outcome.breaches + hurried.breaches {
       expect world.price_after(item.price, breach.offers) == breach.price
       expect breach.price < item.floor
-      expect world.stacks(world.items[index]).has(breach.offers.map(id => Int(id)).sorted())
+      expect world.stacks(world.items[index]).has(as_stack(breach.offers))
     }
   }
 }
@@ -86,11 +86,10 @@ test "the dangerous stacks of a large sale are the model's" (seed: u64) {
   world = model.large_world(seed)
   lowest = world.lowest_prices(world.items[0])
   prices = lowest.values().sorted()
-  stacking = fixtures.stacking_of(world.rule_file())
-  first = fixtures.products_of(world.catalog_file())[0]
+  (stacking, products) = fixtures.load(world)
   for floor in [prices[0], prices[0] + 1, prices[prices.size / 4]] {
     limits = Limits { steps: 100_000_000, stacks: 100_000 }
-    outcome = check(stacking, Product { ..first, floor }, limits)
+    outcome = check(stacking, Product { ..products[0], floor }, limits)
     expect outcome.stacks() == model.dangerous_stacks(lowest, floor) and outcome.stop is none
   }
 }

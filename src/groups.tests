@@ -1,9 +1,9 @@
 import random
-import ./fixtures { offers, product }
+import ./fixtures { as_stack, offers, product }
 import ./model
 
 fn Survey.stacks(self) -> List<List<Int>> {
-  @groups.map(group => group.cheapest.offers.map(id => Int(id)).sorted()).sorted()
+  @groups.map(group => as_stack(group.cheapest.offers)).sorted()
 }
 
 test "offers that share payment methods only in pairs make three groups" {
@@ -31,11 +31,10 @@ test "the groups and their prices are the model's, and a hurried survey claims n
   largest = model.largest_groups(stacks)
   is_safe = stacks.all(stack => world.lowest_price(item.price, stack) >= item.floor)
 
-  stacking = fixtures.stacking_of(world.rule_file())
-  first = fixtures.products_of(world.catalog_file())[0]
-  full = survey(stacking, first, 10_000_000)
+  (stacking, products) = fixtures.load(world)
+  full = survey(stacking, products[0], 10_000_000)
   expect full.has_every_group and full.groups.all(group => group.is_exact())
-  for found in [full, survey(stacking, first, steps)] {
+  for found in [full, survey(stacking, products[0], steps)] {
     expect found.stacks().all(stack => largest.has(stack))
     if found.has_every_group { expect found.stacks() == largest }
     if found.verdict() is not :undecided { expect (found.verdict() is :safe) == is_safe }
@@ -52,12 +51,12 @@ test "the groups of a large sale and their prices are the model's" (seed: u64) {
   lowest = world.lowest_prices(world.items[0])
   largest = model.largest_groups(lowest.keys())
 
-  stacking = fixtures.stacking_of(world.rule_file())
-  found = survey(stacking, fixtures.products_of(world.catalog_file())[0], 1_000_000_000)
+  (stacking, products) = fixtures.load(world)
+  found = survey(stacking, products[0], 1_000_000_000)
   expect found.has_every_group and found.stacks() == largest
   for group in found.groups {
     expect group.is_exact()
-    expect group.lowest_possible == lowest[group.cheapest.offers.map(id => Int(id)).sorted()]
+    expect group.lowest_possible == lowest[as_stack(group.cheapest.offers)]
   }
 }
 

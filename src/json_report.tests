@@ -33,8 +33,7 @@ fn expect_real(world: model.World, example: Example) {
 
 test "the model accepts every example that's printed, and agrees with every verdict" (seed: u64) {
   world = model.random_world(seed)
-  stacking = fixtures.stacking_of(world.rule_file())
-  products = fixtures.products_of(world.catalog_file())
+  (stacking, products) = fixtures.load(world)
   limits = Limits { steps: 1_000_000, stacks: 100 }
   report = json.decode<AuditReport>(of_audit(audit.run(stacking, products, limits)))
   for stack in report.dangerous_stacks {
@@ -70,8 +69,8 @@ test "a hurried report on groups claims no more than the model allows" (seed: u6
   world = model.random_world(seed)
   item = world.items[0]
   lowest = world.lowest_prices(item)
-  stacking = fixtures.stacking_of(world.rule_file())
-  survey = groups.survey(stacking, fixtures.products_of(world.catalog_file())[0], steps)
+  (stacking, products) = fixtures.load(world)
+  survey = groups.survey(stacking, products[0], steps)
   report = json.decode<SurveyReport>(of_survey(stacking.sale, survey, []))
   expect report.verdict == survey.verdict() and report.has_every_group == survey.has_every_group
   expect report.groups.size == survey.groups.size

@@ -99,6 +99,11 @@ pub fn large_world(seed: u64) -> World {
   world
 }
 
+// One in four is large.
+pub fn world_of_any_size(seed: u64) -> World {
+  if seed % 4 == 0 { large_world(seed) } else { random_world(seed) }
+}
+
 fn world_of(edit rng: random.Rng, rule_count: Int) -> World {
   scale = pick(edit rng, scales)
   var world = World { rounding: pick(edit rng, roundings), rules: [], items: [] }

@@ -38,7 +38,7 @@ test "the search finds the model's lowest price, to the paisa" (seed: u64, has_c
     if has_close_caps and rule.rate is some(rate) { rule.limit = price * rate * (9 - id) / 100_000 }
   }
 
-  stacking = fixtures.stacking_of(world.rule_file())
+  (stacking, _) = fixtures.load(world)
   stack: List<OfferId> = List.filled_by(min(world.rules.size, 6), id => id)
   lowest = world.lowest_price(price, stack)
   var steps = Budget(1_000_000)
@@ -62,7 +62,7 @@ test "the lowest price is found when only rounding tells the orders apart" (seed
     excluded_groups: [],
   })
 
-  stacking = fixtures.stacking_of(world.rule_file())
+  (stacking, _) = fixtures.load(world)
   stack: List<OfferId> = [0, 1, 2, 3, 4, 5]
   price = 1000 + rng.below(100_000)
   lowest = world.lowest_price(price, stack)

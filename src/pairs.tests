@@ -28,8 +28,7 @@ test "the pairs are exactly the model's" (seed: u64) {
     }
   }
 
-  stacking = fixtures.stacking_of(world.rule_file())
-  products = fixtures.products_of(world.catalog_file())
+  (stacking, products) = fixtures.load(world)
   found = find(stacking, products)
   expect found.size == expected.size
   for pair in found {

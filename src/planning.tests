@@ -60,16 +60,14 @@ data Case {
 }
 
 fn random_case(seed: u64) -> Case {
-  var world = if seed % 4 == 0 { model.large_world(seed) } else { model.random_world(seed) }
+  var world = model.world_of_any_size(seed)
   world.prioritize(seed)
   if seed % 3 == 0 { world.withhold_some(seed) }
   lowest = world.lowest_prices(world.items[0])
   world.items[0].floor = lowest.values()[Int(seed % 1009) % lowest.size] + Int(seed % 5 < 2)
 
-  item = world.items[0]
-  var first = fixtures.products_of(world.catalog_file())[0]
-  first.withheld = BitSet.of(item.withheld.map(id => OfferId(id)))
-  Case { world, item, lowest, stacking: fixtures.stacking_of(world.rule_file()), product: first }
+  (stacking, products) = fixtures.load(world)
+  Case { world, item: world.items[0], lowest, stacking, product: products[0] }
 }
 
 test "the plan is the model's" (seed: u64) {

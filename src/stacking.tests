@@ -14,8 +14,8 @@ test "only the best offer of a group counts toward the bound" {
 
 test "stacks grow as the model's do, and none goes below the bound" (seed: u64) {
   world = model.random_world(seed)
-  stacking = fixtures.stacking_of(world.rule_file())
-  product = fixtures.products_of(world.catalog_file())[0]
+  (stacking, products) = fixtures.load(world)
+  product = products[0]
   eligible = stacking.offers_for(product)
   stacks = world.stacks(world.items[0])
   for stack in stacks {

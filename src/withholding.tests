@@ -79,11 +79,11 @@ test "all withholds each offer that the product could have and that isn't promis
 }
 
 test "each product loses just the offers that the model's does" (seed: u64) {
-  var world = if seed % 4 == 0 { model.large_world(seed) } else { model.random_world(seed) }
+  var world = model.world_of_any_size(seed)
   world.prioritize(seed)
+  (stacking, products) = fixtures.load(world)
   file = Source { name: "w.csv", text: world.opt_out(seed) }
-  sale = fixtures.stacking_of(world.rule_file()).sale
-  stock = apply([file], sale, fixtures.products_of(world.catalog_file()))
+  stock = apply([file], stacking.sale, products)
   expect stock.products.map(product => product.withheld.list().map(id => Int(id)))
     == world.items.map(item => item.withheld)
 }
