@@ -23,6 +23,42 @@ test "the whole report of groups" with scenarios {
   })
 }
 
+test "offers that share just one day are a group on that day" with scenarios {
+  report = """
+    == Groups that can apply together: 2 ==
+
+    ALONE takes off at most ₹300.00.
+      For example, P on 2027-10-25, paid by upi:
+        list price                     ₹1,000.00
+        ALONE       30% off  -₹300.00    ₹700.00
+
+    EARLY + LATE takes off at most ₹250.00.
+      For example, P on 2027-10-27, paid by upi:
+        list price                                   ₹1,000.00
+        LATE        20% off up to ₹150.00  -₹150.00    ₹850.00
+        EARLY       ₹100.00 off            -₹100.00    ₹750.00
+
+    P, with a floor of ₹700.00, is safe.
+
+    """
+
+  offers = """
+    offer EARLY
+     discount 100
+     dates 2027-10-25 to 2027-10-27
+    offer LATE
+     discount 20% up to 150
+     dates 2027-10-27 to 2027-10-31
+    offer ALONE
+     discount 30%
+     excludes all
+    """
+
+  with_inputs(Inputs { offers, products: "P,toys,1000,700\n" }, () => {
+    expect run_command("groups c.csv r.offers --sku P") == CommandResult { stdout: report }
+  })
+}
+
 test "groups flags a list or a price that it hasn't settled" with scenarios {
   with_inputs(shop, () => {
     hurried = run_command("groups c.csv r.offers --sku PEN --steps 0")

@@ -122,6 +122,15 @@ test "a plan's lists are cut as usual, but not its count of unfinished searches"
   })
 }
 
+test "with no steps, a plan withholds every offer and says why" with scenarios {
+  offers = "offer A\n discount 10\noffer B\n discount 500\n"
+  with_inputs(Inputs { offers, products: "P,toys,1000,900\n" }, () => {
+    saved = run_command("plan c.csv r.offers --steps 0 --csv")
+    expect saved.exit_code == 0 and saved.stderr.contains("ran out of steps")
+    expect saved.stdout == "sku,offer,team,reason\nP,A,,steps\nP,B,,steps\n"
+  })
+}
+
 test "a plan's JSON ends with its rows, given or not" with scenarios {
   offers = "offer A\n discount 50\n team Toys\noffer B\n discount 150\noffer C\n discount 180\n"
   with_inputs(Inputs { offers, products: "P,toys,1000,800\nQ,toys,1000,620\n" }, () => {

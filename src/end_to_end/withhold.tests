@@ -51,6 +51,14 @@ test "a promised offer can't be withheld, and the file has to be there" with sce
   })
 }
 
+test "a file with no rows still needs both columns" with scenarios {
+  with_inputs(Inputs { offers: "offer A\n discount 10\n", products: "P,toys,1000,500\n" }, () => {
+    write_file("w.csv", "sku,name\n")
+    expect run_command("check c.csv r.offers --withhold w.csv")
+      == refusal("w.csv: there's no offer column")
+  })
+}
+
 test "a second --withhold adds to the first" with scenarios {
   with_inputs(Inputs { offers: "offer A\ndiscount 30%\noffer B\ndiscount 30%\n" }, () => {
     write_file("a.csv", "sku,offer\nP,A\n")
@@ -257,6 +265,41 @@ test "an opt-out file beside the saved plan covers a late coupon" with scenarios
     command = "check c.csv r.offers late --withhold saved"
     expect run_command(command).exit_code == 1
     expect run_command("{command} --withhold w.csv").exit_code == 0
+  })
+}
+
+test "a plan adds to a saved plan and an opt-out, within each offer's limits" with scenarios {
+  offers = """
+    offer EDGE
+     discount 10
+     dates 2027-10-20 to 2027-10-25
+    offer OLD
+     discount 10
+     dates 2027-10-24
+    offer BIG
+     discount 50
+     minimum 500.01
+    offer SURE
+     discount 20
+     priority promised
+    offer LATE
+     discount 100
+     team Growth
+    """
+
+  with_inputs(Inputs { offers, products: "P,toys,500,400\nQ,toys,1000,880\n" }, () => {
+    write_file("saved.csv", "sku,offer,team,reason\nQ,BIG,,floor\n")
+    write_file("out.csv", "sku,offer\nP,all\n")
+    saved = run_command("plan c.csv r.offers --withhold saved.csv --withhold out.csv --csv")
+    expect saved.exit_code == 4 and saved.stderr.contains("OLD wasn't checked")
+    expect saved.stdout == """
+      sku,offer,team,reason
+      P,EDGE,,given
+      P,LATE,Growth,given
+      Q,BIG,,given
+      Q,LATE,Growth,floor
+
+      """
   })
 }
 
