@@ -50,7 +50,7 @@ pub fn run(
     sale: stacking.sale,
     dangers: group_by_stack(products, outcomes),
     pairs: pairs.find(stacking, products),
-    warnings: warnings.find(stacking.sale, products, unknown_skus),
+    warnings: warnings.find(stacking, products, unknown_skus),
     products,
     outcomes,
   }

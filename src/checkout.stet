@@ -30,6 +30,16 @@ pub spec fn is_in_sale(purchase: Purchase, sale: Sale) -> Bool {
   sale.days.first <= purchase.date <= sale.days.last and sale.payments.has(purchase.payment)
 }
 
+// The line `dates` has one of the sale's days.
+pub spec fn runs_during(offer: Offer, sale: Sale) -> Bool {
+  offer.days.first <= sale.days.last and sale.days.first <= offer.days.last
+}
+
+// The product can have this offer, unless it's withheld.
+pub spec fn suits(sale: Sale, id: Int, product: Product) -> Bool {
+  sale.offers.get(id) is some(offer) and is_for(offer, product) and runs_during(offer, sale)
+}
+
 // The lines `group` and `excludes`, from one side.
 pub spec fn excludes(offer: Offer, other: Offer) -> Bool {
   offer.stands_alone or any label in other.labels { offer.excludes.has(label) }

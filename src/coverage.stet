@@ -1,62 +1,65 @@
-// Which offers are for a product. An offer may list hundreds of brands, so to go through a whole
-// catalog, this looks up each product's own category and never reads those lists.
+// Which offers suit a product, because they're for it and run during the sale. An offer may list
+// hundreds of brands, so this looks up each product's own category and never reads those lists.
 import bitset { BitSet }
 import ./catalog { Product }
 import ./category { Category }
-import ./checkout { is_for, is_in_any }
+import ./checkout { is_in_any, runs_during, suits }
 import ./money { Paise }
-import ./sale { Offer, OfferId }
+import ./sale { OfferId, Sale }
 
 pub type Coverage {
-  unlisted: BitSet,  // The offers that have no `categories` line.
+  pub readonly running: BitSet,  // The offers that run during the sale.
+  unlisted: BitSet,              // The offers that have no `categories` line.
   categories: Index,
   exceptions: Index,
   minimums: List<Paise>,
-  pub readonly offers: ProofOnly<List<Offer>>,
+  pub readonly sale: ProofOnly<Sale>,
 }
-  claim @minimums == @offers.map(offer => offer.minimum)
+  claim @minimums == @sale.offers.map(offer => offer.minimum)
   claim every id: Int {
-    @unlisted.has(id) == (@offers.get(id) is some(offer) and offer.categories.size == 0)
+    @running.has(id) == (@sale.offers.get(id) is some(offer) and runs_during(offer, @sale))
+  }
+  claim every id: Int {
+    @unlisted.has(id) == (@sale.offers.get(id) is some(offer) and offer.categories.size == 0)
   }
   claim every id: Int {
     every path: List<Text> {
       @categories.lists(path, id)
-          == (@offers.get(id) is some(offer) and has_path(offer.categories, path))
+          == (@sale.offers.get(id) is some(offer) and has_path(offer.categories, path))
         and @exceptions.lists(path, id)
-          == (@offers.get(id) is some(offer) and has_path(offer.exceptions, path))
+          == (@sale.offers.get(id) is some(offer) and has_path(offer.exceptions, path))
     }
   }
 
-pub fn Coverage.new(offers: [Offer]) -> Coverage {
-  claim result.offers == offers
+pub fn Coverage.new(sale: Sale) -> Coverage {
+  claim result.sale == sale
 
-  var unlisted = BitSet.new(), categories = Index {}, exceptions = Index {}
-  for id, offer in offers {
+  var running = BitSet.new(), unlisted = BitSet.new(), categories = Index {}, exceptions = Index {}
+  for id, offer in sale.offers {
+    if offer.days.overlaps(sale.days) { running.add(id) }
     if offer.categories.is_empty() { unlisted.add(id) }
     categories.add(id, offer.categories)
     exceptions.add(id, offer.exceptions)
   }
 
-  minimums = offers.map(offer => offer.minimum)
-  Coverage { unlisted, categories, exceptions, minimums, offers: proof_only(offers) }
+  minimums = sale.offers.map(offer => offer.minimum)
+  Coverage { running, unlisted, categories, exceptions, minimums, sale: proof_only(sale) }
 }
 
-// Goes by the lines `categories`, `except` and `minimum`.
-pub fn Coverage.offers_for(self, product: Product) -> BitSet {
-  claim every id: Int {
-    result.has(id) == (@offers.get(id) is some(offer) and is_for(offer, product))
-  }
+// Goes by the lines `categories`, `except`, `minimum` and `dates`, and not by what's withheld.
+pub fn Coverage.offers_suiting(self, product: Product) -> BitSet {
+  claim every id: Int { result.has(id) == suits(@sale, id, product) }
 
   var offers = @categories.offers_over(product.category)
   offers.add_all(@unlisted)
   offers.remove_all(@exceptions.offers_over(product.category))
   prove every id: Int {
     offers.has(id)
-      == (@offers.get(id) is some(offer)
+      == (@sale.offers.get(id) is some(offer)
         and (offer.categories.size == 0 or is_in_any(product, offer.categories))
         and not is_in_any(product, offer.exceptions))
   } by {
-    if @offers.get(id) is some(offer) {
+    if @sale.offers.get(id) is some(offer) {
       prefixes_are_paths(product, offer.categories)
       prefixes_are_paths(product, offer.exceptions)
     }
@@ -72,6 +75,7 @@ pub fn Coverage.offers_for(self, product: Product) -> BitSet {
     if product.price < minimum { offers.remove(id) }
   }
 
+  offers.retain_all(@running)
   offers
 }
 

@@ -50,7 +50,7 @@ test "a plan reads back exactly, whatever the names" (seed: u64) {
   products = fixtures.products_of(rows)
   plans = planning.plan_all(stacking, products, 1000)
   text = of_plans(plans, stacking.sale)
-  stock = withholding.apply([Source { name: "w", text }], stacking.sale, products)
+  stock = withholding.apply([Source { name: "w", text }], stacking, products)
   expect stock == withholding.Stock { products: plans.map(plan => plan.product) }
 
   // The nth product has room for n offers.

@@ -88,17 +88,17 @@ fn read_rules(files: [cli.File]) -> Stacking {
   Stacking(rule_files.parse(files.map(file => read_source(file))))
 }
 
-fn read_stock(sale: Sale, catalog_file: Source, options: Options) -> Stock {
+fn read_stock(stacking: Stacking, catalog_file: Source, options: Options) -> Stock {
   claim if succeeds {
     any catalog.parse(file) returned products {
       file == catalog_file
-        and withholding.only_withholds(sale, products, result.products)
+        and withholding.only_withholds(stacking.sale, products, result.products)
         and (options.withhold.size > 0 or result.products == products)
     }
   }
 
   products = catalog.parse(catalog_file)
-  withholding.apply(options.withhold.map(file => read_source(file)), sale, products)
+  withholding.apply(options.withhold.map(file => read_source(file)), stacking, products)
 }
 
 spec fn has_nothing_to_warn_of(sale: Sale, stock: Stock) -> Bool {
@@ -125,15 +125,15 @@ fn print_csv(rows: Str, report: Str) {
 fn run_check(stacking: Stacking, catalog_file: Source, check: Check, options: Options) -> u8 {
   claim if succeeds and result == 0 { audit.Audit.verdict returned :safe }
   claim if succeeds and result == 0 {
-    any read_stock(sale_read, file, given) returned stock {
-      identical((sale_read, file, given), (stacking.sale, catalog_file, options))
+    any read_stock(rules, file, given) returned stock {
+      identical((rules, file, given), (stacking, catalog_file, options))
         and (options.allow_warnings or has_nothing_to_warn_of(stacking.sale, stock))
         and every product in stock.products { is_safe(stacking.sale, product) }
     }
   }
 
   limits = Limits { steps: options.steps, stacks: check.max_stacks }
-  stock = read_stock(stacking.sale, catalog_file, options)
+  stock = read_stock(stacking, catalog_file, options)
   found = audit.run(stacking, stock.products, limits, stock.unknown_skus)
   print(
     if options.json {
@@ -148,20 +148,20 @@ fn run_check(stacking: Stacking, catalog_file: Source, check: Check, options: Op
 fn run_groups(stacking: Stacking, catalog_file: Source, sku: Str, options: Options) -> u8 {
   claim if succeeds and result == 0 { groups.Survey.verdict returned :safe }
   claim if succeeds and result == 0 {
-    any read_stock(sale_read, file, given) returned stock {
-      identical((sale_read, file, given), (stacking.sale, catalog_file, options))
+    any read_stock(rules, file, given) returned stock {
+      identical((rules, file, given), (stacking, catalog_file, options))
         and (options.allow_warnings or has_nothing_to_warn_of(stacking.sale, stock))
         and any product in stock.products { product.sku == sku and is_safe(stacking.sale, product) }
     }
   }
 
-  stock = read_stock(stacking.sale, catalog_file, options)
+  stock = read_stock(stacking, catalog_file, options)
   product = stock.products.first_where(each => each.sku == sku)
     else fail Mistake { message: "{catalog_file.name}: there's no product {sku}" }
 
   survey = groups.survey(stacking, product, options.steps)
   sale = stacking.sale
-  sale_warnings = warnings.find(sale, stock.products, stock.unknown_skus)
+  sale_warnings = warnings.find(stacking, stock.products, stock.unknown_skus)
   print(
     if options.json {
       json_report.of_survey(sale, survey, sale_warnings)
@@ -175,8 +175,8 @@ fn run_groups(stacking: Stacking, catalog_file: Source, sku: Str, options: Optio
 fn run_plan(stacking: Stacking, catalog_file: Source, plan: Plan, options: Options) -> u8 {
   claim if succeeds and result == 0 { audit.Audit.verdict returned :safe }
   claim if succeeds and result == 0 {
-    any read_stock(sale_read, file, given) returned stock {
-      identical((sale_read, file, given), (stacking.sale, catalog_file, options))
+    any read_stock(rules, file, given) returned stock {
+      identical((rules, file, given), (stacking, catalog_file, options))
         and (options.allow_warnings or has_nothing_to_warn_of(stacking.sale, stock))
         and any planning.plan_all(_, products, _) returned plans {
           products == stock.products
@@ -185,7 +185,7 @@ fn run_plan(stacking: Stacking, catalog_file: Source, plan: Plan, options: Optio
     }
   }
 
-  stock = read_stock(stacking.sale, catalog_file, options)
+  stock = read_stock(stacking, catalog_file, options)
   plans = planning.plan_all(stacking, stock.products, options.steps)
   limits = Limits { steps: options.steps, stacks: plan.max_stacks }
   found = audit.run(stacking, plans.map(each => each.product), limits, stock.unknown_skus)

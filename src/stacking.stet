@@ -13,12 +13,12 @@ import ./sale { Offer, OfferId, Sale, are_exclusive }
 
 pub type Stacking {
   pub readonly sale: Sale,
+  pub readonly coverage: Coverage,
   clashes: List<BitSet>,   // For each offer, those that it never shares a purchase with.
   payments: List<BitSet>,  // For each offer, the positions of the sale's methods that it takes.
-  coverage: Coverage,
 }
   claim @clashes.size == @sale.offers.size and @payments.size == @sale.offers.size
-  claim @coverage.offers == @sale.offers
+  claim @coverage.sale == @sale
   claim every a, rivals in @clashes {
     every b in 0..@sale.offers.size { rivals.has(b) == not can_meet(@sale, a, b) }
   }
@@ -37,7 +37,7 @@ pub fn Stacking.new(take sale: Sale) -> Stacking {
   clashes = sale.offers.map(offer => positions_where(sale.offers, other => clash(offer, other)))
   payments =
     sale.offers.map(offer => positions_where(sale.payments, each => offer.payments.has(each)))
-  Stacking { coverage: Coverage(sale.offers), sale, clashes, payments }
+  Stacking { coverage: Coverage(sale), sale, clashes, payments }
 }
 
 fn positions_where<T>(items: [T], is_wanted: fn(T) -> Bool) -> BitSet {
@@ -137,27 +137,15 @@ fn Stacking.can_join(self, stack: [OfferId], shared: BitSet, candidate: OfferId)
 
 pub fn Stacking.discount(self, id: OfferId) -> Discount { @sale.offers[id].discount }
 
-// Returns the offers that some purchase of this product can have, in the files' order.
+// Returns the offers that some purchase of this product can have, in the files' order. They're the
+// ones that suit it and aren't withheld from it.
 pub fn Stacking.offers_for(self, product: Product) -> List<OfferId> {
   claim every id in result { is_stack(@sale, [id]) and not product.withheld.has(id) }
   claim checkout.has_every_offer_for(result, @sale, product)
 
-  covering = @coverage.offers_for(product)
-  var ids = List<OfferId>()
-  for id, offer in @sale.offers {
-    invariant every each in 0..id {
-      if @sale.offers[each].days.overlaps(@sale.days)
-          and checkout.is_for(@sale.offers[each], product)
-          and not product.withheld.has(each) {
-        ids.has(each)
-      }
-    }
-
-    if product.withheld.has(id) { continue }
-    if covering.has(id) and offer.days.overlaps(@sale.days) { ids.push(id) }
-  }
-
-  ids
+  var offers = @coverage.offers_suiting(product)
+  offers.remove_all(product.withheld)
+  offers.list()
 }
 
 pub fn Stacking.price_after(self, list_price: Paise, order: [OfferId]) -> Paise {

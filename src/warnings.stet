@@ -2,9 +2,10 @@
 // effect. An offer that's left out makes a sale look safer than it is.
 import bitset { BitSet }
 import ./catalog { Product }
-import ./checkout { is_for }
+import ./checkout { is_for, runs_during, suits }
 import ./coverage { Coverage }
 import ./sale { Offer, Sale }
+import ./stacking { Stacking }
 import ./withholding { UnknownSku }
 
 // Every file brought some rules, there's an offer, and each offer had a part in the check.
@@ -16,29 +17,33 @@ pub spec fn nothing_is_lost(sale: Sale, products: [Product]) -> Bool {
 
 // The offer runs during the sale and is for some product, and each category that it names has one.
 spec fn is_in_play(offer: Offer, sale: Sale, products: [Product]) -> Bool {
-  offer.days.first <= sale.days.last
-    and sale.days.first <= offer.days.last
+  runs_during(offer, sale)
     and (any product in products { is_for(offer, product) })
     and every category in offer.categories + offer.exceptions {
       any product in products { category.levels.is_prefix_of(product.category.levels) }
     }
 }
 
-pub fn find(sale: Sale, products: [Product], unknown_skus: [UnknownSku] = []) -> List<Text> {
-  claim result.is_empty() == (nothing_is_lost(sale, products) and unknown_skus.size == 0)
+pub fn find(
+  stacking: Stacking,
+  products: [Product],
+  unknown_skus: [UnknownSku] = [],
+) -> List<Text> {
+  claim result.is_empty() == (nothing_is_lost(stacking.sale, products) and unknown_skus.size == 0)
 
-  of_rules(sale, products)
+  of_rules(stacking, products)
     + unknown_skus.map(each => "{each.file} names {each.sku}, which isn't in the catalog")
 }
 
-fn of_rules(sale: Sale, products: [Product]) -> List<Text> {
-  claim result.is_empty() == nothing_is_lost(sale, products)
+fn of_rules(stacking: Stacking, products: [Product]) -> List<Text> {
+  claim result.is_empty() == nothing_is_lost(stacking.sale, products)
 
+  sale = stacking.sale
   var warnings = sale.empty_files.map(name => "{name} has no rules")
   if sale.offers.is_empty() { warnings.push("the sale has no offers") }
 
   empty_categories = categories_without(products, sale.offers)
-  idle_offers = offers_without(products, sale.offers)
+  idle_offers = offers_without(products, stacking.coverage)
   spec began_empty = warnings.is_empty()
   for id, offer in sale.offers {
     invariant warnings.is_empty()
@@ -55,7 +60,7 @@ fn of_rules(sale: Sale, products: [Product]) -> List<Text> {
       }
     }
 
-    if not offer.days.overlaps(sale.days) {
+    if not stacking.coverage.running.has(id) {
       warnings.push("{offer.name} wasn't checked, since its dates are outside the sale")
     } else if idle_offers.has(id) {
       warnings.push("{offer.name} applies to no product")
@@ -104,18 +109,19 @@ fn categories_without(products: [Product], offers: [Offer]) -> Set<List<Text>> {
   empty
 }
 
-// Returns the offers that are for none of these products.
-fn offers_without(products: [Product], offers: [Offer]) -> BitSet {
-  claim every id, offer in offers {
-    result.has(id) == not any product in products { is_for(offer, product) }
+// Returns the offers that run during the sale, but suit none of these products.
+fn offers_without(products: [Product], coverage: Coverage) -> BitSet {
+  claim every id: Int {
+    result.has(id)
+      == (coverage.running.has(id)
+        and not any product in products { suits(coverage.sale, id, product) })
   }
 
-  coverage = Coverage(offers)
-  var idle = BitSet.new().complement(offers.size)
+  var idle = copy coverage.running
   for product in products {
     if idle.is_empty() { break }
 
-    idle.remove_all(coverage.offers_for(product))
+    idle.remove_all(coverage.offers_suiting(product))
   }
 
   idle

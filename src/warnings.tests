@@ -9,7 +9,7 @@ test "rules with no effect are pointed out" {
     "5; minimum 101",
   ])
 
-  expect find(stacking.sale, [product("100", "0")]) == [
+  expect find(stacking, [product("100", "0")]) == [
     "o1 names tosy, which has no products",
     "o1 names toys/kites, which has no products",
     "o2 wasn't checked, since its dates are outside the sale",
@@ -47,5 +47,5 @@ test "lists of any length cover what's inside their categories, and warn of the 
   unused = (only + never_on).filter(outer => not paths.any(path => is_inside(path, outer)))
   var expected = unused.map(path => "o0 names {path}, which has no products")
   if not covered.has(true) { expected.push("o0 applies to no product") }
-  expect find(sale, products) == expected
+  expect find(stacking, products) == expected
 }

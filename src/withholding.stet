@@ -1,13 +1,13 @@
 // Reads the file of --withhold, which says which offers the checkout withholds from which products.
 import bitset { BitSet }
 import ./catalog { Product }
-import ./checkout { accepts, is_for, is_promised }
-import ./coverage { Coverage }
+import ./checkout { accepts, is_promised, suits }
 import ./names
 import ./rule_files { all_offers }
 import ./sale { OfferId, Purchase, Sale }
 import ./sheet { Row }
 import ./source { Source }
+import ./stacking { Stacking }
 
 // The catalog as the checkout sells it.
 pub data Stock { products: List<Product>, unknown_skus: List<UnknownSku> = [] }
@@ -36,8 +36,8 @@ pub spec fn is_narrowed(sale: Sale, before: Product, after: Product) -> Bool {
   }
 }
 
-pub fn apply(files: [Source], sale: Sale, take products: List<Product>) -> Stock {
-  claim if succeeds { only_withholds(sale, old products, result.products) }
+pub fn apply(files: [Source], stacking: Stacking, take products: List<Product>) -> Stock {
+  claim if succeeds { only_withholds(stacking.sale, old products, result.products) }
 
   // A product changes only if a row has its sku.
   claim if succeeds {
@@ -51,12 +51,12 @@ pub fn apply(files: [Source], sale: Sale, take products: List<Product>) -> Stock
 
   if files.is_empty() { return Stock { products } }
 
+  sale = stacking.sale
   positions = Map.of_pairs(List.filled_by(products.size, at => (products[at].sku, Size(at))))
   offers = sale.offers
   ids = Map.of_pairs(List.filled_by(offers.size, id => (names.key(offers[id].name), OfferId(id))))
   groups = members_by_label(sale)
-  coverage = Coverage(offers)
-  coverings = products.map(product => coverage.offers_for(product))
+  suited = products.map(product => stacking.coverage.offers_suiting(product))
   var unknown = Set<UnknownSku>()
   for file in files {
     invariant only_withholds(sale, old products, products)
@@ -69,7 +69,7 @@ pub fn apply(files: [Source], sale: Sale, take products: List<Product>) -> Stock
       if positions.get(sku) is some(at) {
         match target {
           :offer(id) => products[at].withheld.add(id)
-          :group(members) => withhold_group(edit products[at], sale, coverings[at], members)
+          :group(members) => withhold_group(edit products[at], sale, suited[at], members)
         }
       } else {
         unknown.add(UnknownSku { file: file.name, sku })
@@ -140,17 +140,9 @@ fn read_target(
   :offer(id)
 }
 
-// The offer is for the product, and runs during the sale.
-spec fn suits(sale: Sale, id: Int, product: Product) -> Bool {
-  sale.offers.get(id) is some(offer)
-    and is_for(offer, product)
-    and offer.days.first <= sale.days.last
-    and sale.days.first <= offer.days.last
-}
-
 // A plan lists all that's withheld, so a group leaves out the offers that the product can't have.
-fn withhold_group(edit product: Product, sale: Sale, covering: BitSet, members: [OfferId]) {
-  proved require every id, offer in sale.offers { covering.has(id) == is_for(offer, product) }
+fn withhold_group(edit product: Product, sale: Sale, suited: BitSet, members: [OfferId]) {
+  proved require every id: Int { suited.has(id) == suits(sale, id, product) }
   claim is_narrowed(sale, old product, product)
 
   // No purchase of the product gets an offer of the group, unless it's promised.
@@ -174,10 +166,7 @@ fn withhold_group(edit product: Product, sale: Sale, covering: BitSet, members: 
       product.withheld.has(done) or is_promised(sale, done) or not suits(sale, done, product)
     }
 
-    offer = sale.offers[id]
-    if offer.priority is not :promised and covering.has(id) and offer.days.overlaps(sale.days) {
-      product.withheld.add(id)
-    }
+    if suited.has(id) and sale.offers[id].priority is not :promised { product.withheld.add(id) }
   }
 
   proof only_what_suits_is_accepted(sale, product)

@@ -2,9 +2,8 @@ import ./fixtures
 import ./model
 
 fn stock_with(text: Str, offers: [Str] = ["5", "5; group deals", "5; priority promised"]) -> Stock {
-  sale = fixtures.offers(offers).sale
   products = fixtures.products_of("sku,category,price,floor\nP,toys,9,0\n\"Q,1\",toys,9,0")
-  apply([Source { name: "w.csv", text }], sale, products)
+  apply([Source { name: "w.csv", text }], fixtures.offers(offers), products)
 }
 
 fn withheld_by(text: Str) -> List<List<OfferId>> {
@@ -83,7 +82,7 @@ test "each product loses just the offers that the model's does" (seed: u64) {
   world.prioritize(seed)
   (stacking, products) = fixtures.load(world)
   file = Source { name: "w.csv", text: world.opt_out(seed) }
-  stock = apply([file], stacking.sale, products)
+  stock = apply([file], stacking, products)
   expect stock.products.map(product => product.withheld.list().map(id => Int(id)))
     == world.items.map(item => item.withheld)
 }
