@@ -42,7 +42,9 @@ pub spec fn suits(sale: Sale, id: Int, product: Product) -> Bool {
 
 // The lines `group` and `excludes`, from one side.
 pub spec fn excludes(offer: Offer, other: Offer) -> Bool {
-  offer.stands_alone or any label in other.labels { offer.excludes.has(label) }
+  offer.stands_alone
+    or offer.excludes.has(other.label)
+    or any group in other.groups { offer.excludes.has(group) }
 }
 
 // Whether one purchase can have all of these offers.

@@ -12,7 +12,7 @@ fn phone() -> Product {
 }
 
 fn plain(name: Str) -> Offer {
-  Offer { name, discount: :flat(100), days: days(1, 31), payments: ["upi", "card"], labels: [name] }
+  Offer { name, label: name, discount: :flat(100), days: days(1, 31), payments: ["upi", "card"] }
 }
 
 fn sale_of(offers: List<Offer>) -> Sale {

@@ -120,10 +120,10 @@ fn Draft.to_offer(self, sale: Sale, labels: Set<Text>) -> Offer {
   discount = clauses.get("discount") else fail @heading.mistake("this offer has no discount")
   var offer = Offer {
     name: @heading.name(),
+    label: @label(),
     discount: discount.discount(),
     days: sale.days,
     payments: sale.payments,
-    labels: [@label()],
   }
 
   if clauses.get("team") is some(line) { offer.team = line.name() }
@@ -134,8 +134,8 @@ fn Draft.to_offer(self, sale: Sale, labels: Set<Text>) -> Offer {
   if clauses.get("dates") is some(line) { offer.days = line.days() }
   if clauses.get("payments") is some(line) { offer.payments = read_payments(line, sale) }
   if clauses.get("group") is some(line) {
-    offer.labels.append(line.keys())
-    offer.excludes.append(line.keys())
+    offer.groups = line.keys()
+    offer.excludes.extend(offer.groups)
   }
 
   if clauses.get("excludes") is some(line) { add_exclusions(edit offer, line, labels) }

@@ -15,6 +15,7 @@ pub type Rank = Int where 1 <= it <= 9
 
 pub data Offer {
   name: Text,
+  label: Text,  // Its name, in the form in which names are compared.
   team: Text? = none,
   discount: Discount,
   categories: List<Category> = [],  // If it names none, it covers them all.
@@ -22,8 +23,8 @@ pub data Offer {
   minimum: Paise = 0,
   days: Days,
   payments: List<Text>,
-  labels: List<Text> = [],    // What others can exclude it by: its name and its groups.
-  excludes: List<Text> = [],  // Labels, which include its own groups.
+  groups: List<Text> = [],    // The labels of the groups that it's in.
+  excludes: List<Text> = [],  // The labels of offers and groups, which include its own groups.
   stands_alone: Bool = false,
   priority: Priority = :ranked(5),
 }
@@ -68,7 +69,7 @@ pub fn Sale.allows(self, purchase: Purchase) -> Bool {
 }
 
 fn Offer.refuses(self, other: Offer) -> Bool {
-  @stands_alone or @excludes.any(label => other.labels.has(label))
+  @stands_alone or @excludes.any(label => label == other.label or other.groups.has(label))
 }
 
 // Teams write their offers independently, so it's enough that one of the two says so.

@@ -54,8 +54,8 @@ pub fn apply(files: [Source], stacking: Stacking, take products: List<Product>) 
   sale = stacking.sale
   positions = Map.of_pairs(List.filled_by(products.size, at => (products[at].sku, Size(at))))
   offers = sale.offers
-  ids = Map.of_pairs(List.filled_by(offers.size, id => (names.key(offers[id].name), OfferId(id))))
-  groups = members_by_label(sale)
+  ids = Map.of_pairs(List.filled_by(offers.size, id => (offers[id].label, OfferId(id))))
+  groups = members_by_group(sale)
   suited = products.map(product => stacking.coverage.offers_suiting(product))
   var unknown = Set<UnknownSku>()
   for file in files {
@@ -84,14 +84,14 @@ pub fn apply(files: [Source], stacking: Stacking, take products: List<Product>) 
 }
 
 spec fn is_member(sale: Sale, id: Int, label: Text) -> Bool {
-  sale.offers.get(id) is some(offer) and (label == all_offers or offer.labels.has(label))
+  sale.offers.get(id) is some(offer) and (label == all_offers or offer.groups.has(label))
 }
 
 spec fn lists(groups: Map<Text, List<OfferId>>, label: Text, id: OfferId) -> Bool {
   groups.get(label) is some(members) and members.has(id)
 }
 
-fn members_by_label(sale: Sale) -> Map<Text, List<OfferId>> {
+fn members_by_group(sale: Sale) -> Map<Text, List<OfferId>> {
   claim result.has(all_offers)
   claim every label: Text {
     every id: OfferId { lists(result, label, id) == is_member(sale, id, label) }
@@ -101,16 +101,16 @@ fn members_by_label(sale: Sale) -> Map<Text, List<OfferId>> {
   for id, offer in sale.offers {
     invariant every key: Text {
       every each: OfferId {
-        lists(members, key, each) == (each < id and sale.offers[each].labels.has(key))
+        lists(members, key, each) == (each < id and sale.offers[each].groups.has(key))
       }
     }
 
-    for at, label in offer.labels {
+    for at, label in offer.groups {
       invariant every key: Text {
         every each: OfferId {
           lists(members, key, each)
-            == ((each < id and sale.offers[each].labels.has(key))
-              or (each == id and offer.labels[..at].has(key)))
+            == ((each < id and sale.offers[each].groups.has(key))
+              or (each == id and offer.groups[..at].has(key)))
         }
       }
 
