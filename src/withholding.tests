@@ -46,6 +46,13 @@ test "a file that isn't a list of skus and offers is refused" {
   expect mistake_in("sku,offer\n{each("P", "Q,1,o0", "\"P,o0")}").starts_with("w.csv:2: ")
 }
 
+test "a mistake in the first row comes before a missing column, but not one in a later row" {
+  expect mistake_in("sku,name\n ,o0") == "w.csv:2: the sku is blank"
+  expect mistake_in("sku,name\n{each("P", "\"P,o0")}").starts_with("w.csv:2: ")
+  expect mistake_in("offer\no3") == "w.csv: there's no sku column"
+  expect mistake_in("sku,name\nP,o0\n ,o0") == "w.csv: there's no offer column"
+}
+
 // Returns what P loses by these rows, and checks that the other product loses nothing.
 fn lost_by(rows: Str, offers: [Str]) -> List<OfferId> {
   stock = stock_with("sku,offer\n{rows}", offers)
