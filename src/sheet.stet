@@ -36,9 +36,18 @@ fn read_rows(file: Source, columns: [Text], visit: fn(Row) fails Mistake) -> Hea
   header
 }
 
-pub fn Header.position(self, column: Str) -> Size {
-  @headings.find_where(heading => heading == column)
-    else fail Mistake { message: "{@file}: there's no {column} column" }
+pub fn Header.require_columns(self, columns: [Text]) {
+  if columns.first_where(column => not @headings.has(column)) is some(column) {
+    fail @missing(column)
+  }
+}
+
+fn Header.position(self, column: Str) -> Size {
+  @headings.find_where(heading => heading == column) else fail @missing(column)
+}
+
+fn Header.missing(self, column: Str) -> Mistake {
+  Mistake { message: "{@file}: there's no {column} column" }
 }
 
 // Returns the cell without the space around it, and refuses a blank one.
