@@ -19,12 +19,14 @@ import ./text_report
 import ./warnings
 import ./withholding { Stock }
 
-const exit_trouble: u8 = 2
+const exit_breach: u8 = 1
+const exit_trouble: u8 = 2  // The input is bad, or some output was lost.
+const exit_undecided: u8 = 3
 const exit_warned: u8 = 4
 
 table exit_code(verdict: Verdict, has_warnings: Bool, allows_warnings: Bool) -> u8 {
-  :breaks_floor | _    | _     => 1
-  :undecided    | _    | _     => 3
+  :breaks_floor | _    | _     => exit_breach
+  :undecided    | _    | _     => exit_undecided
   :safe         | true | false => exit_warned
   :safe         | _    | _     => 0
 }
@@ -65,8 +67,10 @@ Check is cli.Cli
 Plan is cli.Cli
 Groups is cli.Cli { sku as "--sku SKU" }
 
-// cli.read's `reject_repeats` would let a flag be given twice. It accepts no value that looks like
-// an option, so each such word before `--` is one.
+// Returns the first option that's given a second time, apart from --withhold.
+//
+// cli.read's `reject_repeats` won't do, since it lets a flag be given twice. cli.read accepts no
+// value that looks like an option, so each such word before `--` is one.
 fn repeated_option() -> Text? {
   var seen = Set<Text>()
   for word in Env.args() {
@@ -105,21 +109,19 @@ spec fn has_nothing_to_warn_of(sale: Sale, stock: Stock) -> Bool {
   warnings.nothing_is_lost(sale, stock.products) and stock.unknown_skus.size == 0
 }
 
+fn lost_report(error: io.Error) -> Mistake {
+  Mistake { message: "the report is incomplete: {error.text()}" }
+}
+
 fn print(report: Str) {
-  io.with_stdout(add => add(report)) catch e {
-    fail Mistake { message: "the report is incomplete: {e.text()}" }
-  }
+  io.with_stdout(add => add(report)) catch e { fail lost_report(e) }
 }
 
 // The report goes to standard error, and the rows are printed even if it's lost.
 fn print_csv(rows: Str, report: Str) {
   outcome = Stderr.write(report)
   print(rows)
-  if outcome is :failed(reason) {
-    fail Mistake {
-      message: "the report is incomplete: {io.error("standard error", reason).text()}",
-    }
-  }
+  if outcome is :failed(reason) { fail lost_report(io.error("standard error", reason)) }
 }
 
 fn run_check(stacking: Stacking, catalog_file: Source, check: Check, options: Options) -> u8 {
