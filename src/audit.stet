@@ -86,6 +86,8 @@ pub fn Audit.count(self, verdict: Verdict) -> Size {
   @outcomes.count(each => each.verdict() == verdict)
 }
 
+pub fn Audit.has_warnings(self) -> Bool { not @warnings.is_empty() }
+
 // The verdict on the whole sale.
 pub fn Audit.verdict(self) -> Verdict {
   claim if result is :safe {

@@ -7,16 +7,14 @@ import ./budget { Steps }
 import ./catalog
 import ./checkout { is_safe }
 import ./csv_report
+import ./findings { Findings, has_nothing_to_warn_of }
 import ./floors { Limits, StackLimit, Verdict }
 import ./groups
-import ./json_report
 import ./planning
 import ./rule_files
 import ./sale { Sale }
 import ./source { Mistake, Source }
 import ./stacking { Stacking }
-import ./text_report
-import ./warnings
 import ./withholding { Stock }
 
 const exit_breach: u8 = 1
@@ -39,7 +37,7 @@ data Options {
   steps: Steps = 1_000_000,  // give up on a product after N steps of searching
   withhold: List<cli.File>,  // withhold offers from products, as this CSV file says
   command: Command,
-} where not (json and command is :plan(_, _, plan) and plan.csv), "--csv can't be used with --json"
+} where not (json and command.prints_csv()), "--csv can't be used with --json"
 
 type Command =
   // find dangerous stacks and order-dependent pairs
@@ -66,6 +64,8 @@ Options is cli.Cli { withhold as "--withhold FILE", command as "COMMAND" }
 Check is cli.Cli
 Plan is cli.Cli
 Groups is cli.Cli { sku as "--sku SKU" }
+
+fn Command.prints_csv(self) -> Bool { self is :plan(_, _, plan) and plan.csv }
 
 // Returns the first option that's given a second time, apart from --withhold.
 //
@@ -105,10 +105,6 @@ fn read_stock(stacking: Stacking, catalog_file: Source, options: Options) -> Sto
   withholding.apply(options.withhold.map(file => read_source(file)), stacking, products)
 }
 
-spec fn has_nothing_to_warn_of(sale: Sale, stock: Stock) -> Bool {
-  warnings.nothing_is_lost(sale, stock.products) and stock.unknown_skus.size == 0
-}
-
 fn lost_report(error: io.Error) -> Mistake {
   Mistake { message: "the report is incomplete: {error.text()}" }
 }
@@ -124,105 +120,74 @@ fn print_csv(rows: Str, report: Str) {
   if outcome is :failed(reason) { fail lost_report(io.error("standard error", reason)) }
 }
 
-fn run_check(stacking: Stacking, catalog_file: Source, check: Check, options: Options) -> u8 {
-  claim if succeeds and result == 0 { audit.Audit.verdict returned :safe }
-  claim if succeeds and result == 0 {
-    any read_stock(rules, file, given) returned stock {
-      identical((rules, file, given), (stacking, catalog_file, options))
-        and (options.allow_warnings or has_nothing_to_warn_of(stacking.sale, stock))
-        and every product in stock.products { is_safe(stacking.sale, product) }
-    }
+fn print_findings(found: Findings, sale: Sale, options: Options) {
+  report = if options.json { found.as_json(sale) } else { found.as_text(sale, options.all) }
+  if options.command.prints_csv() and found.details is :plan(plans, _) {
+    print_csv(csv_report.of_plans(plans, sale), report)
+  } else {
+    print(report)
   }
-
-  limits = Limits { steps: options.steps, stacks: check.max_stacks }
-  stock = read_stock(stacking, catalog_file, options)
-  found = audit.run(stacking, stock.products, limits, stock.unknown_skus)
-  print(
-    if options.json {
-      json_report.of_audit(found)
-    } else {
-      text_report.of_audit(found, options.all)
-    }
-  )
-  exit_code(found.verdict(), not found.warnings.is_empty(), options.allow_warnings)
 }
 
-fn run_groups(stacking: Stacking, catalog_file: Source, sku: Str, options: Options) -> u8 {
-  claim if succeeds and result == 0 { groups.Survey.verdict returned :safe }
+fn answer(stacking: Stacking, catalog_file: Source, options: Options) -> u8 {
+  // It exits with 0 only if it has no warnings, or they're allowed, and its products are safe.
   claim if succeeds and result == 0 {
     any read_stock(rules, file, given) returned stock {
       identical((rules, file, given), (stacking, catalog_file, options))
         and (options.allow_warnings or has_nothing_to_warn_of(stacking.sale, stock))
-        and any product in stock.products { product.sku == sku and is_safe(stacking.sale, product) }
-    }
-  }
-
-  stock = read_stock(stacking, catalog_file, options)
-  product = stock.products.first_where(each => each.sku == sku)
-    else fail Mistake { message: "{catalog_file.name}: there's no product {sku}" }
-
-  survey = groups.survey(stacking, product, options.steps)
-  sale = stacking.sale
-  sale_warnings = warnings.find(stacking, stock.products, stock.unknown_skus)
-  print(
-    if options.json {
-      json_report.of_survey(sale, survey, sale_warnings)
-    } else {
-      text_report.of_survey(sale, survey, sale_warnings, options.all)
-    }
-  )
-  exit_code(survey.verdict(), not sale_warnings.is_empty(), options.allow_warnings)
-}
-
-fn run_plan(stacking: Stacking, catalog_file: Source, plan: Plan, options: Options) -> u8 {
-  claim if succeeds and result == 0 { audit.Audit.verdict returned :safe }
-  claim if succeeds and result == 0 {
-    any read_stock(rules, file, given) returned stock {
-      identical((rules, file, given), (stacking, catalog_file, options))
-        and (options.allow_warnings or has_nothing_to_warn_of(stacking.sale, stock))
-        and any planning.plan_all(_, products, _) returned plans {
-          products == stock.products
-            and every each in plans { is_safe(stacking.sale, each.product) }
+        and match options.command {
+          :check(_, _, _) => every product in stock.products { is_safe(stacking.sale, product) }
+          :groups(_, _, which) => any product in stock.products {
+            product.sku == which.sku and is_safe(stacking.sale, product)
+          }
+          :plan(_, _, _) => any planning.plan_all(_, products, _) returned plans {
+            products == stock.products
+              and every each in plans { is_safe(stacking.sale, each.product) }
+          }
         }
     }
   }
 
-  stock = read_stock(stacking, catalog_file, options)
-  plans = planning.plan_all(stacking, stock.products, options.steps)
-  limits = Limits { steps: options.steps, stacks: plan.max_stacks }
-  found = audit.run(stacking, plans.map(each => each.product), limits, stock.unknown_skus)
-  proof warnings.withholding_loses_nothing(stacking.sale, stock.products, found.products)
-  if options.json {
-    print(json_report.of_plans(plans, found))
-  } else if plan.csv {
-    print_csv(
-      csv_report.of_plans(plans, stacking.sale),
-      text_report.of_plans(plans, found, options.all),
-    )
-  } else {
-    print(text_report.of_plans(plans, found, options.all))
+  // The search itself has said so.
+  claim if succeeds and result == 0 {
+    if options.command is :groups(_, _, _) {
+      groups.Survey.verdict returned :safe
+    } else {
+      audit.Audit.verdict returned :safe
+    }
   }
 
-  exit_code(found.verdict(), not found.warnings.is_empty(), options.allow_warnings)
+  stock = read_stock(stacking, catalog_file, options)
+  steps = options.steps
+  found = match options.command {
+    :check(_, _, check) =>
+      findings.of_check(stacking, stock, Limits { steps, stacks: check.max_stacks })
+    :groups(_, _, which) => {
+      product = stock.products.first_where(each => each.sku == which.sku)
+        else fail Mistake { message: "{catalog_file.name}: there's no product {which.sku}" }
+
+      findings.of_groups(stacking, stock, product, steps)
+    }
+    :plan(_, _, plan) =>
+      findings.of_plan(stacking, stock, Limits { steps, stacks: plan.max_stacks })
+  }
+
+  print_findings(found, stacking.sale, options)
+  exit_code(found.verdict, found.has_warnings, options.allow_warnings)
 }
 
 fn run(options: Options) -> u8 {
   match options.command {
-    :check(file, rules, check) => run_check(read_rules(rules), read_source(file), check, options)
-    :groups(file, rules, which) =>
-      run_groups(read_rules(rules), read_source(file), which.sku, options)
-    :plan(file, rules, plan) => run_plan(read_rules(rules), read_source(file), plan, options)
+    :check(file, rules, _) | :groups(file, rules, _) | :plan(file, rules, _) =>
+      answer(read_rules(rules), read_source(file), options)
   }
 }
 
 fn main() -> u8 {
   // Apart from --help, only a command that passes under the user's own options exits with 0.
   claim if result == 0 {
-    cli.report returned 0 or any cli.read<Options> returned given {
-      run_check(options: given) returned 0
-        or run_groups(options: given) returned 0
-        or run_plan(options: given) returned 0
-    }
+    cli.report returned 0
+      or any cli.read<Options> returned given { answer(options: given) returned 0 }
   }
 
   // It doesn't exit with 0 after losing output, on either stream.
