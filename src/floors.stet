@@ -42,12 +42,14 @@ pub fn check(stacking: Stacking, product: Product, limits: Limits) -> Outcome {
 
   claim if result.verdict() is :safe { Search.run returned _ and result.breaches.is_empty() }
 
-  var search = Search { stacking, product, budget: Budget(limits.steps), max_stacks: limits.stacks }
+  goal: Goal = :dangerous_stacks(limits.stacks)
+  var search = Search { stacking, product, goal, budget: Budget(limits.steps) }
   eligible = stacking.offers_for(product)
   search.run(eligible) catch e {
     stop: Stop = match e {
       OutOfSteps(_) => :out_of_steps
       TooManyStacks(_) => :too_many_stacks
+      FloorBreaks(_) => panic("a search for dangerous stacks goes on past a breach")
     }
 
     return Outcome { breaches: search.breaches.values(), stop }
@@ -65,12 +67,7 @@ pub fn decide(stacking: Stacking, product: Product, offers: [OfferId], steps: St
     Search.run returned _ and Budget.spend never failed OutOfSteps
   }
 
-  var search = Search { stacking, product, budget: Budget(steps), max_stacks: 0 }
-  search.run(offers) catch e {
-    return if e is OutOfSteps(_) { :undecided } else { :breaks_floor }
-  }
-
-  :safe
+  verdict_of(stacking, product, steps, (edit search) => search.run(offers))
 }
 
 // Like `decide` for `kept` and `id`, but takes `kept` to be safe, and only tries the stacks with
@@ -82,35 +79,60 @@ pub fn decide_addition(
   id: OfferId,
   steps: Steps,
 ) -> Verdict {
-  var search = Search { stacking, product, budget: Budget(steps), max_stacks: 0 }
-  search.run_with(id, kept) catch e {
-    return if e is OutOfSteps(_) { :undecided } else { :breaks_floor }
+  verdict_of(stacking, product, steps, (edit search) => search.run_with(id, kept))
+}
+
+// Runs a search that ends at its first breach. `visit` says which stacks it tries.
+fn verdict_of(
+  stacking: Stacking,
+  product: Product,
+  steps: Steps,
+  visit: fn(edit Search) fails OutOfSteps | FloorBreaks | TooManyStacks,
+) -> Verdict {
+  var search = Search { stacking, product, goal: :first_breach, budget: Budget(steps) }
+  visit(edit search) catch e {
+    return match e {
+      OutOfSteps(_) => :undecided
+      FloorBreaks(_) => :breaks_floor
+      TooManyStacks(_) => panic("a search for the first breach lists no stacks")
+    }
   }
 
   :safe
 }
 
+type Goal =
+  | first_breach  // The search ends with FloorBreaks if there is one.
+  // It lists them, and ends with TooManyStacks past the limit.
+  | dangerous_stacks(limit: StackLimit)
+
+data FloorBreaks {}
 data TooManyStacks {}
 
 type Search {
   stacking: read Stacking,
   product: read Product,
+  goal: Goal,
   budget: Budget,
-  max_stacks: Int,                              // With 0, the first breach ends the search.
   breaches: Map<List<OfferId>, Order> = Map(),  // By their sorted offers.
 }
-  claim @breaches.size <= @max_stacks
+  claim match @goal {
+    :first_breach => @breaches.size == 0
+    :dangerous_stacks(limit) => @breaches.size <= limit
+  }
   claim every method {
     identical(@stacking, old @stacking)
       and @product == old @product
-      and @max_stacks == old @max_stacks
+      and @goal == old @goal
       and @breaches.size >= old @breaches.size
   }
 
 fn Search.run(edit self, eligible: [OfferId]) {
   claim if succeeds and @breaches.is_empty() { is_clear(@stacking.sale, @product, [], eligible) }
 
-  if @product.price < @product.floor { return @record(Order { offers: [], price: @product.price }) }
+  if @product.price < @product.floor {
+    return @on_breach(Order { offers: [], price: @product.price })
+  }
 
   candidates = @largest_first(eligible)
   @extend([], candidates)
@@ -121,7 +143,7 @@ fn Search.run(edit self, eligible: [OfferId]) {
 
 // Visits the stacks that have `id` and some of `others`.
 fn Search.run_with(edit self, id: OfferId, others: [OfferId]) {
-  if @find_breach([id]) is some(breach) { return @record(breach) }
+  if @find_breach([id]) is some(breach) { return @on_breach(breach) }
 
   @extend([id], @largest_first(@stacking.additions([id], others)))
 }
@@ -153,7 +175,7 @@ fn Search.extend(edit self, chosen: [OfferId], candidates: [OfferId]) {
 
     stack = chosen + [id]
     if @find_breach(stack) is some(breach) {
-      @record_essentials(breach)
+      @on_breach(breach)
     } else {
       additions = @stacking.additions(stack, candidates[at + 1..])
       @extend(stack, additions)
@@ -168,27 +190,36 @@ fn Search.find_breach(edit self, stack: [OfferId]) -> Order? {
   ordering.find_below(@stacking, @product.price, stack, @product.floor, edit @budget)
 }
 
-// Records a breach without the offers that it doesn't need.
-fn Search.record_essentials(edit self, breach: Order) {
+fn Search.on_breach(edit self, breach: Order) {
   claim if succeeds { not @breaches.is_empty() }
 
-  if @max_stacks == 0 { fail TooManyStacks {} }
+  match @goal {
+    :first_breach => fail FloorBreaks {}
+    :dangerous_stacks(limit) => @record_essentials(breach, limit)
+  }
+}
+
+// Records a breach without the offers that it doesn't need.
+fn Search.record_essentials(edit self, breach: Order, limit: StackLimit) {
+  proved require @goal == :dangerous_stacks(limit)
+  claim if succeeds { not @breaches.is_empty() }
 
   var smallest = breach
   for spare in reverse breach.offers {
     without = @find_breach(smallest.offers.filter(id => id != spare)) catch e {
       // The floor is known to break, and that mustn't be lost for want of steps.
-      if @breaches.is_empty() { @record(smallest) }
+      if @breaches.is_empty() { @record(smallest, limit) }
       fail e
     }
 
     if without is some(smaller) { smallest = smaller }
   }
 
-  @record(smallest)
+  @record(smallest, limit)
 }
 
-fn Search.record(edit self, breach: Order) {
+fn Search.record(edit self, breach: Order, limit: StackLimit) {
+  proved require @goal == :dangerous_stacks(limit)
   claim if succeeds { not @breaches.is_empty() }
 
   // A full list can't drop a stack quietly.
@@ -196,7 +227,7 @@ fn Search.record(edit self, breach: Order) {
 
   stack = breach.offers.sorted()
   if @breaches.has(stack) { return }
-  if @breaches.size == @max_stacks { fail TooManyStacks {} }
+  if @breaches.size == limit { fail TooManyStacks {} }
 
   @breaches[stack] = breach
 }
