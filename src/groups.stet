@@ -74,7 +74,9 @@ pub fn survey(stacking: Stacking, product: Product, steps: Steps) -> Survey {
   claim if result.has_every_group { list_groups returned (_, true) }
   claim result.sale == stacking.sale and result.product == product
 
-  (stacks, has_every_group) = list_groups(stacking, product, steps)
+  eligible = stacking.offers_for(product)
+  methods = payments.needed_for(stacking, eligible, steps)
+  (stacks, has_every_group) = list_groups(stacking, proof_only(product), eligible, methods, steps)
   groups = stacks.map(stack => measure(stacking, product.price, stack, steps / stacks.size))
   spec unsorted = groups
   sorted = groups.sorted_by(group => group.cheapest.price)
@@ -86,12 +88,19 @@ pub fn survey(stacking: Stacking, product: Product, steps: Steps) -> Survey {
 }
 
 // Returns the groups that were found, and whether that's all of them.
-fn list_groups(stacking: Stacking, product: Product, steps: Steps) -> (List<List<OfferId>>, Bool) {
+fn list_groups(
+  stacking: Stacking,
+  product: ProofOnly<Product>,
+  eligible: [OfferId],
+  take methods: BitSet,
+  steps: Steps,
+) -> (List<List<OfferId>>, Bool) {
+  proved require every id in eligible { is_stack(stacking.sale, [id]) }
+  proved require checkout.has_every_offer_for(eligible, stacking.sale, product)
+  proved require payments.are_enough(methods, stacking.sale, eligible)
   claim if result.1 { Budget.spend never failed OutOfSteps }
   claim if result.1 { cover_every_purchase(result.0, stacking.sale, product) }
 
-  eligible = stacking.offers_for(product)
-  methods = payments.needed_for(stacking, eligible, steps)
   var search = Search { stacking, methods, budget: Budget(steps), eligible: proof_only(eligible) }
   search.visit([], eligible, []) catch OutOfSteps(_) { return (search.found, false) }
 

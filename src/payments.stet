@@ -1,7 +1,7 @@
 // Narrows a sale's payment methods to those that matter for some offers. If every stack that can be
 // paid by card can also be paid by UPI, a search needn't think about cards.
 import bitset { BitSet }
-import ./budget { Steps }
+import ./budget { Budget, OutOfSteps, Steps }
 import ./checkout { is_part_of }
 import ./compatibility { Offers, all_take, can_meet, is_stack }
 import ./sale { OfferId, Sale }
@@ -23,24 +23,28 @@ pub fn needed_for(stacking: Stacking, offers: [OfferId], steps: Steps) -> BitSet
   claim are_enough(result, stacking.sale, offers)
 
   var needed = BitSet.new().complement(stacking.sale.payments.size)
-  var steps_left: Steps = steps
+  var budget = Budget(steps)
   for method in 0..stacking.sale.payments.size {
     invariant are_enough(needed, stacking.sale, offers)
 
     needed.remove(method)
     takers = offers.filter(id => stacking.is_paid_by(id, method))
-    if not can_pay(stacking, needed, takers, edit steps_left) { needed.add(method) }
+
+    // Keeping a method is always sound, and a later one may be settled with the steps that are
+    // left.
+    is_spare = can_pay(stacking, needed, takers, edit budget) catch OutOfSteps(_) { false }
+    if not is_spare { needed.add(method) }
   }
 
   needed
 }
 
-fn can_pay(stacking: Stacking, methods: BitSet, offers: [OfferId], edit steps_left: Steps) -> Bool {
-  claim if result { are_enough(methods, stacking.sale, offers) }
+fn can_pay(stacking: Stacking, methods: BitSet, offers: [OfferId], edit budget: Budget) -> Bool {
+  claim if succeeds and result { are_enough(methods, stacking.sale, offers) }
 
   if offers.is_empty() or stacking.shared_payments(offers).has_any(methods) { return true }
 
-  steps_left = Steps.of(steps_left - offers.size * offers.size) else return false
+  budget.spend(offers.size * offers.size)
   contested =
     offers.first_where(id => offers.any(other => are_rivals(stacking, id, other))) else return false
 
@@ -48,8 +52,8 @@ fn can_pay(stacking: Stacking, methods: BitSet, offers: [OfferId], edit steps_le
   rivals = offers.filter(id => are_rivals(stacking, id, contested))
   with_none = offers.filter(id => not are_rivals(stacking, id, contested))
   with_some = offers.filter(id => rivals.any(rival => not are_rivals(stacking, id, rival)))
-  can_pay(stacking, methods, with_none, edit steps_left)
-    and can_pay(stacking, methods, with_some, edit steps_left)
+  can_pay(stacking, methods, with_none, edit budget)
+    and can_pay(stacking, methods, with_some, edit budget)
 }
 
 fn are_rivals(stacking: Stacking, a: OfferId, b: OfferId) -> Bool {
