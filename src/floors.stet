@@ -171,7 +171,7 @@ fn Search.extend(edit self, chosen: [OfferId], candidates: [OfferId]) {
 
     in_reach = chosen + candidates[at..]
     @budget.spend(in_reach.size)
-    if @stacking.lowest_possible(@product.price, in_reach) >= @product.floor { return }
+    if @stacking.bound_on_stacks(@product.price, in_reach) >= @product.floor { return }
 
     stack = chosen + [id]
     if @find_breach(stack) is some(breach) {

@@ -111,7 +111,7 @@ fn measure(stacking: Stacking, price: Paise, stack: [OfferId], steps: Steps) -> 
   claim result.is_measured(stacking.sale, price) and is_permutation(result.cheapest.offers, stack)
 
   // If the search is cut short, only the bound that needs no search is given.
-  claim result.lowest_possible == ordering.lowest_possible(stacking, price, stack)
+  claim result.lowest_possible == ordering.bound_on_orders(stacking, price, stack)
     or Budget.spend never failed OutOfSteps
 
   var cheapest = ordering.likely_cheapest(stacking, price, stack), allowance = Budget(steps)
@@ -124,7 +124,7 @@ fn measure(stacking: Stacking, price: Paise, stack: [OfferId], steps: Steps) -> 
       cheapest.price,
       edit allowance,
     ) catch OutOfSteps(_) {
-      return Group { cheapest, lowest_possible: ordering.lowest_possible(stacking, price, stack) }
+      return Group { cheapest, lowest_possible: ordering.bound_on_orders(stacking, price, stack) }
     }
 
     cheapest = cheaper else return Group { cheapest, lowest_possible: cheapest.price }

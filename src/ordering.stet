@@ -33,7 +33,8 @@ pub fn likely_cheapest(stacking: Stacking, list_price: Paise, stack: [OfferId]) 
   Order { price: stacking.price_after(list_price, offers), offers }
 }
 
-pub fn lowest_possible(stacking: Stacking, price: Paise, stack: [OfferId]) -> Paise {
+// Returns a price that no order of one stack goes below. Every offer counts, even if some clash.
+pub fn bound_on_orders(stacking: Stacking, price: Paise, stack: [OfferId]) -> Paise {
   claim bounds_orders(result, stacking.sale, price, stack)
   claim keeps_to(result, stacking.sale, price, stack)
 
@@ -102,7 +103,7 @@ fn Search.finish(
 
   budget.spend(remaining.size)
   if @stacking.price_after(price, remaining) < @target { return remaining }
-  if lowest_possible(@stacking, price, remaining) >= @target { return none }
+  if bound_on_orders(@stacking, price, remaining) >= @target { return none }
   if @missed_from.get(remaining) is some(missed) and missed <= price {
     proof holds_from_higher(@target, sale, missed, price, remaining)
     return none

@@ -15,7 +15,7 @@ test "an order is found that the first guess misses" {
 test "a search that runs out of steps fails, and doesn't answer that there's no order" {
   stacking = offers(["1%", "2%", "3%", "4%", "5%", "6%", "7%", "8%"])
   stack: List<OfferId> = [0, 1, 2, 3, 4, 5, 6, 7]
-  target = lowest_possible(stacking, 99_999, stack) + 1
+  target = bound_on_orders(stacking, 99_999, stack) + 1
   var few = Budget(30), many = Budget(100_000)
   expect find_below(stacking, 99_999, stack, target, edit few) fails OutOfSteps {}
   expect find_below(stacking, 99_999, stack, target, edit many) is none
@@ -43,7 +43,7 @@ test "the search finds the model's lowest price, to the paisa" (seed: u64, has_c
   lowest = world.lowest_price(price, stack)
   var steps = Budget(1_000_000)
 
-  expect lowest_possible(stacking, price, stack) <= lowest
+  expect bound_on_orders(stacking, price, stack) <= lowest
   expect find_below(stacking, price, stack, lowest, edit steps) is none
   order = find_below(stacking, price, stack, lowest + 1, edit steps) else panic("it was missed")
   expect order.offers.sorted() == stack

@@ -163,7 +163,7 @@ pub fn Stacking.price_after(self, list_price: Paise, order: [OfferId]) -> Paise 
 
 // Returns a price that no stack of these offers goes below. It sorts them into lanes whose offers
 // all clash, so that each lane counts only once. That's tightest if the largest come first.
-pub fn Stacking.lowest_possible(self, price: Paise, offers: [OfferId]) -> Paise {
+pub fn Stacking.bound_on_stacks(self, price: Paise, offers: [OfferId]) -> Paise {
   claim every order: [OfferId] {
     if is_drawn_from(order, offers) and is_stack(@sale, order) {
       result <= price_paid(@sale, price, order)

@@ -9,7 +9,7 @@ test "three offers that can meet in pairs may still share no payment method" {
 
 test "only the best offer of a group counts toward the bound" {
   stacking = offers(["30; group a", "20; group a", "10; group a", "5"])
-  expect stacking.lowest_possible(10_000, [0, 1, 2, 3]) == 6500
+  expect stacking.bound_on_stacks(10_000, [0, 1, 2, 3]) == 6500
 }
 
 test "stacks grow as the model's do, and none goes below the bound" (seed: u64) {
@@ -23,7 +23,7 @@ test "stacks grow as the model's do, and none goes below the bound" (seed: u64) 
     expected =
       List.filled_by(world.rules.size, id => id).filter(id => stacks.has((stack + [id]).sorted()))
     expect stacking.additions(stack.map(id => OfferId(id)), others) == expected
-    expect stacking.lowest_possible(product.price, eligible)
+    expect stacking.bound_on_stacks(product.price, eligible)
       <= world.lowest_price(product.price, stack)
   }
 }
