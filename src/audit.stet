@@ -10,7 +10,7 @@ import ./receipt { Receipt }
 import ./sale { OfferId, Sale }
 import ./stacking { Stacking }
 import ./warnings
-import ./withholding { UnknownSku }
+import ./withhold_file { UnknownSku }
 
 pub type Audit {
   pub readonly sale: Sale,

@@ -6,7 +6,8 @@ import ./checkout { is_for, runs_during, suits }
 import ./coverage { Coverage }
 import ./sale { Offer, Sale }
 import ./stacking { Stacking }
-import ./withholding { UnknownSku }
+import ./withhold_file { UnknownSku }
+import ./withholding
 
 // Every file brought some rules, there's an offer, and each offer had a part in the check.
 pub spec fn nothing_is_lost(sale: Sale, products: [Product]) -> Bool {

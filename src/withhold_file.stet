@@ -1,5 +1,6 @@
-// Reads a --withhold file, which says which offers the checkout withholds from which products.
+// Reads the --withhold files, which say which offers the checkout withholds from which products.
 import bitset { BitSet }
+import ./catalog { Product }
 import ./checkout { is_promised }
 import ./names
 import ./rule_files { all_offers }
@@ -9,71 +10,94 @@ import ./source { Source }
 
 const columns: List<Text> = ["sku", "offer"]
 
-// What a file's rows for one sku ask to have withheld.
+pub data Requests { by_product: List<Request>, unknown_skus: List<UnknownSku> }
+
+// This file has rows for a product that isn't in the catalog.
+pub data UnknownSku { file: Text, sku: Text }
+
+// What the rows for one product ask to have withheld.
 pub data Request {
   named: BitSet = BitSet.new(),    // The offers that they name.
   members: BitSet = BitSet.new(),  // The offers in the groups that they name.
+}
+
+pub spec fn Request.is_empty(self) -> Bool {
+  every id: Int { not @named.has(id) and not @members.has(id) }
 }
 
 pub spec fn Request.names_no_promise(self, sale: Sale) -> Bool {
   every id: Int { not (@named.has(id) and is_promised(sale, id)) }
 }
 
-// All that an `offer` cell can name, by label. The rule files let no offer and group share one.
-pub type Targets {
-  pub readonly sale: read Sale,
+pub fn parse(files: [Source], sale: Sale, products: [Product]) -> Requests {
+  claim if succeeds {
+    result.by_product.size == products.size
+      and every request in result.by_product { request.names_no_promise(sale) }
+  }
+
+  // Something is asked for a product only if a row has its sku.
+  claim if succeeds {
+    every at, product in products {
+      result.by_product[at].is_empty()
+        or any Row.cell(_, column) returned cell { column == "sku" and cell == product.sku }
+    }
+  }
+
+  targets = Targets(sale)
+  positions = Map.of_pairs(List.filled_by(products.size, at => (products[at].sku, Size(at))))
+  var by_product = List.filled(products.size, Request {}), unknown = Set<UnknownSku>()
+  for file in files {
+    header = sheet.each_row(file, columns, row => {
+      sku = row.cell("sku")
+      target = read_target(row, sale, targets)
+      if positions.get(sku) is some(at) {
+        by_product[at].add(target)
+      } else {
+        unknown.add(UnknownSku { file: file.name, sku })
+      }
+    })
+
+    // A header alone withholds nothing, but an empty file or the wrong one mustn't pass for that.
+    // This comes last so that a mistake in the first row is reported ahead of it.
+    header.require_columns(columns)
+  }
+
+  Requests { by_product, unknown_skus: unknown.keys() }
+}
+
+// What a row's `offer` cell names.
+type Target = offer(OfferId) | group(members: read BitSet)
+
+fn Request.add(edit self, target: Target) {
+  match target {
+    :offer(id) => @named.add(id)
+    :group(members) => @members.add_all(members)
+  }
+}
+
+// All that the cell can name, by label. The rule files let no offer and group share one.
+type Targets {
   offers: Map<Text, OfferId>,
   groups: Map<Text, BitSet>,  // `all` is a group that every offer is in.
 }
 
-pub fn Targets.new(sale: Sale) -> Targets {
-  claim result.sale == sale
-
+fn Targets.new(sale: Sale) -> Targets {
   ids = List.filled_by(sale.offers.size, id => OfferId(id))
-  offers = Map.of(ids, id => (sale.offers[id].label, id))
-  Targets { sale, offers, groups: members_by_group(sale) }
+  Targets { offers: Map.of(ids, id => (sale.offers[id].label, id)), groups: members_by_group(sale) }
 }
 
-// Returns each sku's request, in the order that the skus first appear.
-pub fn parse(file: Source, targets: Targets) -> Map<Text, Request> {
-  claim if succeeds {
-    every _, request in result { request.names_no_promise(targets.sale) }
-  }
-
-  claim if succeeds {
-    every sku, _ in result {
-      any Row.cell(_, column) returned cell { column == "sku" and cell == sku }
-    }
-  }
-
-  var requests = Map<Text, Request>()
-  header = sheet.each_row(file, columns, row => {
-    requests.get_or_insert(row.cell("sku"), Request {}).add_row(row, targets)
-  })
-
-  // A header alone withholds nothing, but an empty file or the wrong one mustn't pass for that.
-  // Where there are rows, reading the first has already asked for both columns.
-  if requests.is_empty() { header.require_columns(columns) }
-
-  requests
-}
-
-fn Request.add_row(edit self, row: Row, targets: Targets) {
-  claim if (old self).names_no_promise(targets.sale) { @names_no_promise(targets.sale) }
-
+fn read_target(row: Row, sale: Sale, targets: Targets) -> Target {
   name = row.cell("offer")
   label = names.key(name)
   if targets.offers.get(label) is some(id) {
-    if targets.sale.offers[id].priority is :promised {
+    if sale.offers[id].priority is :promised {
       fail row.mistake("{name} is promised, so it can't be withheld")
     }
 
-    @named.add(id)
-  } else if targets.groups.get(label) is some(members) {
-    @members.add_all(members)
-  } else {
-    fail row.mistake("there's no offer called {name}")
+    return :offer(id)
   }
+
+  :group(targets.groups.get(label) else fail row.mistake("there's no offer called {name}"))
 }
 
 spec fn is_member(sale: Sale, id: Int, label: Text) -> Bool {

@@ -6,13 +6,10 @@ import ./sale { OfferId, Purchase, Sale }
 import ./sheet { Row }
 import ./source { Source }
 import ./stacking { Stacking }
-import ./withhold_file { Targets }
+import ./withhold_file { UnknownSku }
 
 // The catalog as the checkout sells it.
 pub data Stock { products: List<Product>, unknown_skus: List<UnknownSku> = [] }
-
-// This file has rows for a product that isn't in the catalog.
-pub data UnknownSku { file: Text, sku: Text }
 
 // These are the same products, and have only lost offers that aren't promised.
 pub spec fn only_withholds(sale: Sale, before: [Product], after: [Product]) -> Bool {
@@ -45,25 +42,15 @@ pub fn apply(files: [Source], stacking: Stacking, take products: List<Product>) 
 
   if files.is_empty() { return Stock { products } }
 
-  targets = Targets(stacking.sale)
-  positions = Map.of_pairs(List.filled_by(products.size, at => (products[at].sku, Size(at))))
-  var unknown = Set<UnknownSku>()
-  for file in files {
+  requests = withhold_file.parse(files, stacking.sale, products)
+  for at, request in requests.by_product {
     invariant only_withholds(stacking.sale, old products, products)
 
-    for sku, request in withhold_file.parse(file, targets) {
-      invariant only_withholds(stacking.sale, old products, products)
-
-      if positions.get(sku) is some(at) {
-        products[at].withheld.add_all(request.named)
-        withhold_group(edit products[at], stacking, request.members)
-      } else {
-        unknown.add(UnknownSku { file: file.name, sku })
-      }
-    }
+    products[at].withheld.add_all(request.named)
+    withhold_group(edit products[at], stacking, request.members)
   }
 
-  Stock { products, unknown_skus: unknown.keys() }
+  Stock { products, unknown_skus: requests.unknown_skus }
 }
 
 // A plan lists all that's withheld, so a group leaves out the offers that the product can't have.
