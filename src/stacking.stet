@@ -142,6 +142,9 @@ pub fn Stacking.discount(self, id: OfferId) -> Discount { @sale.offers[id].disco
 pub fn Stacking.offers_for(self, product: Product) -> List<OfferId> {
   claim every id in result { is_stack(@sale, [id]) and not product.withheld.has(id) }
   claim checkout.has_every_offer_for(result, @sale, product)
+  claim every id: OfferId {
+    result.has(id) == (checkout.suits(@sale, id, product) and not product.withheld.has(id))
+  }
 
   var offers = @coverage.offers_suiting(product)
   offers.remove_all(product.withheld)

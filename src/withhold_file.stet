@@ -21,9 +21,7 @@ pub data Request {
   members: BitSet = BitSet.new(),  // The offers in the groups that they name.
 }
 
-pub spec fn Request.is_empty(self) -> Bool {
-  every id: Int { not @named.has(id) and not @members.has(id) }
-}
+pub fn Request.is_empty(self) -> Bool { @named.is_empty() and @members.is_empty() }
 
 pub spec fn Request.names_no_promise(self, sale: Sale) -> Bool {
   every id: Int { not (@named.has(id) and is_promised(sale, id)) }

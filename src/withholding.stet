@@ -45,6 +45,11 @@ pub fn apply(files: [Source], stacking: Stacking, take products: List<Product>) 
   requests = withhold_file.parse(files, stacking.sale, products)
   for at, request in requests.by_product {
     invariant only_withholds(stacking.sale, old products, products)
+    invariant every each, product in old products {
+      products[each] == product or not requests.by_product[each].is_empty()
+    }
+
+    if request.is_empty() { continue }
 
     products[at].withheld.add_all(request.named)
     withhold_group(edit products[at], stacking, request.members)
@@ -76,7 +81,17 @@ fn withhold_group(edit product: Product, stacking: Stacking, members: BitSet) {
 
   if members.is_empty() { return }
 
-  for id in stacking.offers_for(product) {
+  offers = stacking.offers_for(product)
+  for at, id in offers {
+    invariant product == Product { ..old product, withheld: product.withheld }
+    invariant every each: Int {
+      product.withheld.has(each)
+        == ((old product).withheld.has(each)
+          or (members.has(each)
+            and not is_promised(sale, each)
+            and any done in offers[..at] { done == each }))
+    }
+
     if members.has(id) and stacking.sale.offers[id].priority is not :promised {
       product.withheld.add(id)
     }
