@@ -60,6 +60,7 @@ pub fn Coverage.offers_suiting(self, product: Product) -> BitSet {
         and not is_in_any(product, offer.exceptions))
   } by {
     if @sale.offers.get(id) is some(offer) {
+      // In both lists, a category covers the product if it's one of the paths that were looked up.
       prefixes_are_paths(product, offer.categories)
       prefixes_are_paths(product, offer.exceptions)
     }

@@ -192,8 +192,6 @@ fn Stacking.sort_into_lanes(self, price: Paise, offers: [OfferId]) -> List<Lane>
 
   var lanes = List<Lane>()
   for id in offers {
-    invariant every lane in lanes { lane.is_sound(@sale, price) }
-
     if edit lanes.first_where(lane => lane.rivals.has(id)) is some(lane) {
       @add_to_lane(edit lane, id, price)
     } else {

@@ -44,11 +44,6 @@ pub fn apply(files: [Source], stacking: Stacking, take products: List<Product>) 
 
   requests = withhold_file.parse(files, stacking.sale, products)
   for at, request in requests.by_product {
-    invariant only_withholds(stacking.sale, old products, products)
-    invariant every each, product in old products {
-      products[each] == product or not requests.by_product[each].is_empty()
-    }
-
     if request.is_empty() { continue }
 
     products[at].withheld.add_all(request.named)
@@ -83,7 +78,6 @@ fn withhold_group(edit product: Product, stacking: Stacking, members: BitSet) {
 
   offers = stacking.offers_for(product)
   for at, id in offers {
-    invariant product == Product { ..old product, withheld: product.withheld }
     invariant every each: Int {
       product.withheld.has(each)
         == ((old product).withheld.has(each)

@@ -125,6 +125,7 @@ proof fn pivot_covers_the_rest(
     if extends(sale, eligible, stack.ids, chosen) { is_in_a_group(stack.ids, found) }
   } by {
     if stack.ids.first_where(id => done.has(id)) is some(id) {
+      // The stacks that have that offer are done.
       prove extends(sale, eligible, stack.ids, chosen + [id])
     } else {
       only_joiners_extend(sale, eligible, chosen, joiners, stack.ids)
@@ -182,7 +183,6 @@ proof fn passed_cover_all(
       method = range_list(0, sale.payments.size)
           .first_where(each => methods.has(each) and all_take(sale, stack.ids, each))
         else 0
-      prove methods.has(method) and all_take(sale, stack.ids, method)
       one_can_join(sale, chosen, candidates, passed, method, stack.ids)
       joiner = passed.first_where(id => is_stack(sale, stack.ids + [id])) else 0
       prove is_covered(sale, eligible, found, chosen + [joiner])
@@ -239,9 +239,5 @@ proof fn sorting_keeps_cover(
   reordered = sorted.map(group => group.cheapest.offers)
   prove every order: [OfferId] {
     if is_in_a_group(order, stacks) { is_in_a_group(order, reordered) }
-  } by {
-    at = stacks.find_where(stack => is_part_of(order, stack)) else 0
-    moved_to = sorted.find(groups[at]) else 0
-    prove is_part_of(order, reordered[moved_to])
   }
 }

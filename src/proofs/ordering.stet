@@ -98,13 +98,12 @@ proof fn flats_need_not_lead(least: Int, sale: Sale, price: Paise, stack: [Offer
       prove bounds_orders_from(first, least, sale, price, stack)
       discounts_without(sale, stack, first)
       prove is_permutation(order.without(at), discounts.without(first))
-      prove least <= price_after(order[at].apply(price, rounding), order.without(at), rounding)
       ahead_of_flats(price, order, at, rounding)
     } else {
       // With only flat amounts, every order costs what the stack's own does.
       prove price_after(price, order, rounding) == price_paid(sale, price, stack) by {
         flats_add_up(price, order, rounding)
-        flats_add_up(price, discounts, rounding)
+        flats_add_up(price, discounts, rounding)  // The total is the same.
       }
     }
   }

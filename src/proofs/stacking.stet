@@ -37,7 +37,6 @@ proof fn one_from_each_lane(
   if order.size == 0 { return }
 
   at = lanes.find_where(lane => lane.members.has(order[0])) else 0
-  prove lanes[at].members.has(order[0]) and lanes[at].is_sound(sale, top)
   first = discount_of(sale, order[0])
   next_shadow = bests[at].apply(shadow, sale.rounding)
   next = first.apply(price, sale.rounding)
