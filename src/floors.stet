@@ -101,10 +101,9 @@ fn verdict_of(
   :safe
 }
 
-type Goal =
-  | first_breach  // The search ends with FloorBreaks if there is one.
-  // It lists them, and ends with TooManyStacks past the limit.
-  | dangerous_stacks(limit: StackLimit)
+// A search for the first breach ends with FloorBreaks if there is one. A search for dangerous
+// stacks lists them, and ends with TooManyStacks if there are more than its limit.
+type Goal = first_breach | dangerous_stacks(limit: StackLimit)
 
 data FloorBreaks {}
 data TooManyStacks {}

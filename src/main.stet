@@ -129,6 +129,7 @@ fn print_findings(found: Findings, sale: Sale, options: Options) {
   }
 }
 
+// Runs the command on the catalog, prints what it finds, and returns the exit code.
 fn answer(stacking: Stacking, catalog_file: Source, options: Options) -> u8 {
   // It exits with 0 only if it has no warnings, or they're allowed, and its products are safe.
   claim if succeeds and result == 0 {

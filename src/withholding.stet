@@ -76,20 +76,10 @@ fn withhold_group(edit product: Product, stacking: Stacking, members: BitSet) {
 
   if members.is_empty() { return }
 
-  offers = stacking.offers_for(product)
-  for at, id in offers {
-    invariant every each: Int {
-      product.withheld.has(each)
-        == ((old product).withheld.has(each)
-          or (members.has(each)
-            and not is_promised(sale, each)
-            and any done in offers[..at] { done == each }))
-    }
-
-    if members.has(id) and stacking.sale.offers[id].priority is not :promised {
-      product.withheld.add(id)
-    }
-  }
+  offers = stacking.sale.offers
+  lost = stacking.offers_for(product)
+    .filter(id => members.has(id) and offers[id].priority is not :promised)
+  for id in lost { product.withheld.add(id) }
 
   proof only_what_suits_is_accepted(sale, product)
 }
