@@ -1,12 +1,16 @@
 # stackcheck
 
-Checks a sale's offers before it starts. It finds which offers can apply to one purchase together, where their order changes the price, and when they take a product below its seller's floor. Each finding comes with an example purchase. It can also plan which offers to withhold from which products, so that the floors hold.
+Before a festival sale, dozens of teams write offers without seeing one another's. Two that are each harmless can apply to the same purchase, and take a product below its *floor*, the lowest price that its seller accepts.
+
+stackcheck is a command that finds those cases before the sale starts. It reads a catalog and the teams' rule files. It reports which offers can apply together, where their order changes the price, and when they break a floor, and it gives an example purchase for each finding. It can also plan which offers to withhold from which products, so that the floors hold.
+
+## Check a sale
+Run these commands from the top of the project. They build the program, and check the small sale in example/.
 
     stet build -o tmp/stackcheck
     tmp/stackcheck check example/catalog.csv example/*.offers
-    tmp/stackcheck groups example/catalog.csv example/*.offers --sku PHONE-5G
 
-The first report begins:
+The check exits with 1, because one floor can be broken. Its report begins:
 
 ```text
 == Dangerous stacks: 1 ==
@@ -20,18 +24,26 @@ GADGET15 + CARD10 breaks the floor of 1 product:
   That's ₹300.90 below its floor of ₹11,800.00.
 ```
 
-- **`check`** covers the whole catalog. A *dangerous stack* breaks a floor in some order, and has no offer to spare. An *order-dependent pair* leaves two different prices, starting from a product's list price.
-- **`groups`** covers one product. It lists each group of offers that can apply together and that no other offer can join, with the most that it can take off.
+There are three commands, and each takes the catalog and then the rule files.
+
+- **`check`** covers the whole catalog. It reports each *dangerous stack*, which is a set of offers that breaks a floor in some order and has no offer to spare. It also reports each *order-dependent pair*, whose two orders leave different prices when they start from a product's list price.
+- **`groups --sku PHONE-5G`** covers one product. It lists each group of offers that can apply together and that no other offer can join, with the most that it can take off.
 - **`plan`** chooses the offers to withhold from each product, and then reports what `check` would with that plan in force.
 
-All three warn of each rule file that has no rules, then of a sale with no offers, then of each category that has no products and each offer that no purchase can have, and last of each sku in a `--withhold` file that isn't in the catalog. An offer that's left out makes a sale look safer than it is, so a warning stops a run from exiting with 0, even if the report says "safe".
+A purchase is one unit of one product, on one day of the sale, with one payment method. Its offers may apply in any order, each to the price that the one before it left. A minimum is tested against the list price. A product is *safe* if no purchase of it costs less than its floor, and *undecided* if its search ran out of steps before it could tell.
 
-A purchase is one unit of one product, on one day of the sale, with one payment method. Its offers may apply in any order, each to the price that the one before it left. A minimum is tested against the list price.
+### Warnings and exit codes
+All three commands warn of each rule file that has no rules, then of a sale with no offers, then of each category that has no products and each offer that no purchase can have, and last of each sku in a `--withhold` file that isn't in the catalog. An offer that's left out makes a sale look safer than it is, so a warning stops a run from exiting with 0, even if the report says "safe".
 
-**"Safe" doesn't cover:**
-- **A basket that reaches a minimum.** A ₹600 product is never checked against "₹200 off, minimum ₹999", though two of them would reach it.
-- **A checkout that takes every percentage from the list price.** Two offers of 20% on ₹1,000 leave ₹640 here, and would leave ₹600 there.
+| Exit code | Meaning |
+|-|-|
+| 0 | Every product is safe, and there are no warnings. |
+| 1 | A floor can be broken. |
+| 2 | The input is bad, or output was lost. If `plan --csv` loses its report, it still prints the whole plan. |
+| 3 | No breach was found, but some product is undecided. |
+| 4 | All that's wrong is a warning. The report is printed, and standard error says why the run didn't pass. |
 
+### Options
 | Option | What it does |
 |-|-|
 | `--steps N` | Gives up on a product after N steps (1,000,000), and flags its search as unfinished. In `plan`, each decision gets N |
@@ -44,9 +56,9 @@ A purchase is one unit of one product, on one day of the sale, with one payment 
 
 Any other option that's given twice is refused, even with the same value. That includes `--sku`, so run `groups` once for each product.
 
-It exits with 0 if every product is safe and there are no warnings, 1 if a floor can be broken, 2 for bad input or lost output, and 3 if no breach was found but some product is undecided. If all that's wrong is a warning, it prints its report, says why on standard error, and exits with 4. If `plan --csv` loses its report, it still prints the whole plan, and exits with 2.
+## Plan which offers to withhold
+These commands show a plan, save it, and check the sale with it.
 
-## Plan, save, check
     tmp/stackcheck plan example/catalog.csv example/*.offers
     tmp/stackcheck plan example/catalog.csv example/*.offers --csv > tmp/plan.csv
     tmp/stackcheck check example/catalog.csv example/*.offers --withhold tmp/plan.csv
@@ -138,60 +150,68 @@ The first `#` outside quotes on a line starts a comment if only white space come
 
 Put a name in double quotes if it has a comma, a `#` or a quote, and double each quote inside it, as in `"tv/32"""`.
 
-## How sure it is
+## Limits
+
+### What "safe" doesn't cover
+- A basket isn't checked. A ₹600 product is never tried with "₹200 off, minimum ₹999", though two of them would reach that minimum.
+- A checkout that takes every percentage from the list price charges less. Two offers of 20% on ₹1,000 leave ₹640 here, and would leave ₹600 there.
+- With `plan` or `--withhold`, "safe" holds only if the checkout withholds the same offers. The checkout doesn't know the opt-out file, so to check what it will really do, give `check` the saved plan alone.
+
+### Mistakes that can pass
+- `except` beats `categories`, and can cancel a listed category with no warning. An offer with `categories toys/robots, books` and `except toys` is only for books.
+- A product has one category, so one in `"gifts, toys"` is in neither. A mistyped category in the catalog, or a mistyped `group` name, can pass with no warning.
+- Only straight quotes quote a name, so `group “Bank, Card”` is split at its comma.
+- `--allow-warnings` also excuses an opt-out whose sku is mistyped.
+- `plan --csv` prints names unchanged, so a spreadsheet may take one that starts with `=` for a formula.
+
+### Searches that run out of steps
+- Overlapping payment methods can leave `check` undecided, and make `plan` withhold offers for `steps`.
+- When a saved plan is passed back, its `steps` rows become `given`, and more steps no longer decide them.
+- An unfinished `groups` can miss the largest discount. Its steps grow with the groups times the cube of the offers, so 72 offers in a dozen groups, or some 150 that all stack, can need more than the usual steps.
+- In a random sale of 1,000 offers, about 1% of the products were left undecided, and a hundred times the steps settled only half of those.
+
+### Speed
+These times are for 100,000 products on four cores. `--steps` doesn't limit the search for pairs, which grows with the products times the square of the offers for each.
+
+| Sale | Time |
+|-|-|
+| 300 random offers | `check` takes 4 seconds. |
+| 200 offers that each list 500 brands | Each command takes under a second, or about 2 with the lists in `except` lines. |
+| 200 random offers, most for one category | `plan` takes 4 seconds. |
+| 200 random offers, 40% for the whole catalog | `plan` takes 50 seconds. If all are for the whole catalog, it takes 13 for every 5,000 products. |
+| Every product opted out of 200 offers | `check` takes under a second. The plan has 20 million rows, and takes 3 seconds and 0.7 GB as CSV, or 6 seconds and 3.9 GB as JSON. |
+
+## What is proved, and what is only tested
 The proofs start from the offers and products as they've been read, and end at the findings and the exit code. So they can't tell that a rule or a product is missing or mistyped. src/checkout.stet says what they mean by qualifying, excluding and "safe", so that's the file to compare with your checkout.
 
-**With `plan` or `--withhold`, "safe" holds only if the checkout withholds the same offers.** The checkout doesn't know the opt-out file, so to check what it will really do, give `check` the saved plan alone.
+### Proved
+**Safe products.** If a product is found safe, no purchase of it costs less than its floor, whatever the offers and their order. If the search for its dangerous stacks runs out of steps or stops at `--max-stacks`, it's marked as unfinished, and neither that product nor the sale is called safe.
 
-**Proved**
+**Examples.** Each example purchase is on a day of the sale, by one of its payment methods, and qualifies for all the offers that it names. It names none twice, none that's withheld from its product, and no two of which one excludes the other. Each discount comes off the price that the one before it left. It's in whole paise under the sale's rounding, and is no more than its cap or that price.
 
-*Safe products*
-- If a product is found safe, no purchase of it costs less than its floor, on any day of the sale, with any payment method, and whatever the offers and their order.
-- `check` and `plan` exit with 0 only if every product is safe, and `groups` only if the one that you name is.
-- If the search for a product's dangerous stacks runs out of steps or stops at `--max-stacks`, it's marked as unfinished. Neither that product nor the sale is then called safe.
+**Groups.** No order of a listed group's offers, or of some of them, takes off more than its "at most" figure, even if the steps ran out. If the list is finished, each purchase's offers are all in one of its groups. The product is called safe only if the list is finished and each group's figure keeps to the floor.
 
-*Examples*
-- Each example purchase is on a day of the sale, by one of its payment methods, and qualifies for all the offers that it names. It names none twice, none that's withheld from its product, and no two of which one excludes the other.
-- Each discount in an example comes off the price that the one before it left. It's in whole paise under the sale's rounding, and is no more than its cap or that price.
+**Plans.** With a plan in force, each product either can't be sold below its floor, or has only promised offers left, however few the steps. A plan keeps all that was already withheld, and its rows are just the offers that its report takes to be withheld.
 
-*The `groups` command*
-- No order of a listed group's offers, or of some of them, takes off more than its "at most" figure, even if the steps ran out.
-- If the list is finished, each purchase's offers are all in one of its groups. The product is called safe only if the list is finished and each group's figure keeps to the floor.
+**Withheld offers.** Neither a plan nor a `--withhold` file withholds a promised offer. `--withhold` changes nothing for a product whose sku is in no row. Withholding a group or `all` from a product takes away just those of its offers that the product could have had and that aren't promised.
 
-*Plans and withheld offers*
-- With a plan in force, each product either can't be sold below its floor, or has only promised offers left. That's so however few the steps.
-- Neither a plan nor a `--withhold` file withholds a promised offer.
-- A plan keeps all that was already withheld. Its rows are just the offers that its report takes to be withheld.
-- `--withhold` changes nothing for a product whose sku is in no row.
-- Withholding a group or `all` from a product takes away just those of its offers that the product could have had and that aren't promised. That your file's row really does this, for the right group and product, is only tested.
+**Warnings.** There's a warning exactly when a rule file was found empty, the sale has no offers, an offer's dates are outside the sale, an offer is for no product or names a category that has none, or an unknown sku was found in a `--withhold` file. An offer that's only withheld gets no warning.
 
-*Warnings*
-- Without `--allow-warnings`, a command exits with 0 only if it has no warnings.
-- There's a warning exactly when one of these is so:
-  - A rule file was found empty, or an unknown sku was found in a `--withhold` file. Finding those is only tested.
-  - The sale has no offers.
-  - An offer's dates are outside the sale, or it's for no product. An offer that's only withheld gets no warning.
-  - An offer names a category that has no products.
+**Exiting with 0.** `check` and `plan` exit with 0 only if every product is safe, and `groups` only if the one that you name is. Without `--allow-warnings`, there must also be no warnings. No run exits with 0 after a write of its report or its plan has failed.
 
-*Lost output*
-- No run exits with 0 after a write of its report or its plan has failed. That it then exits with 2, and that `plan --csv` prints its plan even if its report is lost, is only tested.
+### Checked on every run
+The program stops if a stack, group or pair that it prints has no example purchase, if a dangerous stack's example isn't below the floor, or if a pair's doesn't have two prices. It also checks that each offer takes one of the sale's payment methods, which the proof about groups relies on.
 
-**Checked on every run**
-- Each stack, group and pair that's printed has an example purchase. A dangerous stack's is below the floor, and a pair's has two prices. If not, the program stops.
-- Each offer takes one of the sale's payment methods, which the proof about groups relies on.
+### Only tested
+**The searches.** The proofs would allow a tool that never said "safe". So it's only tested that a safe product is found safe, that the bounds are close enough to be of use, and that `groups` finishes where there are only a few groups. It's also only tested that the lists of stacks and pairs are complete, that each product listed under a stack can be sold below its floor by it, that none is listed or counted under an offer that's withheld from it, that a dangerous stack has no offer to spare (unless the steps ran out), and that no offer can join a group.
 
-**Only tested**
-- That a safe product is found to be safe, and that the bounds are close enough to be of use. The proofs would allow a tool that never said "safe".
-- That each product listed under a dangerous stack, and not just its example, can be sold below the floor, and that no product is listed or counted under an offer that's withheld from it.
-- Which offers a plan chooses, the reason that it gives for each, and that giving back one that's withheld for `floor` lets its product be sold below the floor. The proofs would allow a plan that withheld every offer that isn't promised.
-- That each `--withhold` row takes effect, and withholds just what it names from just its own product. The proofs would allow a row to be ignored, or to withhold too much.
-- That a saved plan reads back as it was written, and gives the same verdicts without the opt-out file.
-- That the lists of dangerous stacks and of pairs are complete, that a dangerous stack has no offer to spare (unless the steps ran out), and that no offer can join a group.
-- Refusing an option that's given twice.
-- Reading the files, which includes telling a comment from a rule, refusing a group's name, and turning `group` lines into exclusions. The wording and order of the warnings, printing the findings, and the exit codes other than 0.
-- The searches and plans are compared with a separate model, on random sales with prices up to the largest allowed. With up to seven offers, it tries every purchase and every order. With up to 150, of which up to sixteen suit the product, it works out the lowest price of every stack.
-- Size. One test has 200 offers and 100,000 products. On four cores, a random sale of 300 offers against that many took 4 seconds. With 1,000 offers it left about 1% of products undecided, and a hundred times the steps settled only half of those. `--steps` doesn't limit the search for pairs, which grows with the products times the square of the offers for each. If some 150 offers all stack on one product, `groups` needs more than its usual steps to list even one group.
-- That `groups` finishes with its usual steps where there are only a few groups. It's tested with up to 60 offers, eight groups and 40 payment methods. The steps grow with the groups times the cube of the offers, so 72 offers in a dozen groups can need more.
-- The speed of long lists of categories. On four cores, with 100,000 products and 200 offers that each list 500 brands, each command took under a second, and about 2 with the lists in `except` lines.
-- The speed of `plan`, which depends on how many offers each product can have. On four cores, with 200 random offers and 100,000 products, it took 4 seconds where most offers were for one category, and 50 where 40% were for the whole catalog. With all 200 for the whole catalog, it took 13 seconds for every 5,000 products.
-- The size of a plan with opt-outs. Opting 100,000 products out of 200 offers that all suit them makes 20 million rows. `check` took under a second, `plan --csv` 3 seconds and 0.7 GB, and `plan --json` 6 seconds and 3.9 GB.
+**A plan's choices.** The proofs would allow a plan that withheld every offer that isn't promised. So tests cover which offers it chooses, the reason that it gives for each, and that giving back one that's withheld for `floor` breaks the floor. They also check that a saved plan reads back as it was written, and gives the same verdicts without the opt-out file.
+
+**Reading the input.** All reading of files and options is only tested. That includes telling a comment from a rule, turning `group` lines into exclusions, finding empty files and unknown skus, and refusing what isn't allowed. The proofs would allow a `--withhold` row to be ignored or to withhold too much, so tests check that each withholds just what it names from just its own product.
+
+**The output.** The printed reports, the wording and order of the warnings, and the exit codes other than 0 are only tested. So is printing the plan when `plan --csv` loses its report.
+
+The tests compare the searches and plans with a separate, slow model, on random sales with prices up to the largest allowed. With up to seven offers, the model tries every purchase and every order. With up to 150, of which up to sixteen suit the product, it works out the lowest price of every stack.
+
+## Working on it
+`stet prove` checks the proofs, and `stet test --scripts` runs the tests. Each module's tests are beside it in src/, and the model is src/model.tests. The tests in src/end_to_end/ run whole commands, with a file for each subject. The scripts in test/ run the built program, on up to 200 offers and 100,000 products. NOTES.md has the rules that must always hold, and the smaller ones that this page leaves out.
