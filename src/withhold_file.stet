@@ -45,7 +45,13 @@ pub fn parse(files: [Source], sale: Sale, products: [Product]) -> Requests {
   positions = Map.of_pairs(List.filled_by(products.size, at => (products[at].sku, Size(at))))
   var by_product = List.filled(products.size, Request {}), unknown = Set<UnknownSku>()
   for file in files {
+    // No row has named a promised offer, or it would have been refused.
+    invariant every request in by_product { request.names_no_promise(sale) }
+
     header = sheet.each_row(file, columns, row => {
+      // The same holds after each row.
+      invariant every request in by_product { request.names_no_promise(sale) }
+
       sku = row.cell("sku")
       target = read_target(row, sale, targets)
       if positions.get(sku) is some(at) {
@@ -85,6 +91,8 @@ fn Targets.new(sale: Sale) -> Targets {
 }
 
 fn read_target(row: Row, sale: Sale, targets: Targets) -> Target {
+  claim if succeeds and result is :offer(id) { not is_promised(sale, id) }
+
   name = row.cell("offer")
   label = names.key(name)
   if targets.offers.get(label) is some(id) {
