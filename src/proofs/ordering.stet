@@ -95,7 +95,6 @@ proof fn flats_need_not_lead(least: Int, sale: Sale, price: Paise, stack: [Offer
   } by {
     if order.find_where(each => each is not :flat(_)) is some(at) {
       first = discounts.find(order[at]) else 0
-      prove bounds_orders_from(first, least, sale, price, stack)
       discounts_without(sale, stack, first)
       prove is_permutation(order.without(at), discounts.without(first))
       ahead_of_flats(price, order, at, rounding)
